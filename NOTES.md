@@ -1,0 +1,15 @@
+# Notes
+
+## Open questions about the spec
+- **Which API do the servers have?** The spec names none, so README.md defines one. A real database needs an adapter that serves it.
+- **Is it a conflict if the new leader only read a row that a stranded transaction wrote?** Here it is, since the new leader acted on a value that should have changed, as when it ships an order to the old address.
+- **Is a retry that had a different result still a repeat?** Here it is, since the customer has had the new answer. The plan names the rows that differ, and what was built on those rows conflicts.
+- **Which is "the last position it examined"?** It could be the newest entry or where the backward search stopped, so the plan states both.
+
+## Rules that must always hold
+1. Every stranded transaction is in the plan exactly once, with one verdict for the whole of it.
+2. A transaction that depends on a conflicting one, however indirectly, is never called recoverable.
+3. Nobody's request is carried out twice: one that was retried is never called recoverable. And none is written off as repeated unless the new leader has it.
+4. Replaying the recoverable transactions never overwrites or ignores what customers have done on the new leader.
+5. Matching position numbers alone never prove shared history. Without a shared entry, nothing is classified.
+6. The plan states the last position that it examined on each server, and skips nothing between there and the shared entry.
