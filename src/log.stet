@@ -1,0 +1,61 @@
+// A server's transaction log, and the part of it that has been read so far.
+
+pub type Position = Int where it >= 1
+
+// Names a row, table included, such as "accounts/7".
+pub type Row = Text
+
+// A row's contents, as JSON with its members sorted. A deleted row has "null".
+pub type Value = Text
+
+// One committed transaction.
+pub data Entry {
+  position: Position,
+  hash: Text,      // covers this entry and all those before it
+  parent: Text?,   // the hash of the entry before
+  request: Text?,  // the customer's idempotency key, which a retry sends again
+  reads: Set<Row>,
+  writes: Map<Row, Value>,
+}
+
+// An entry that can't be the one just before the oldest that has been read.
+pub type Break = wrong_position(expected: Int, found: Position) | wrong_hash(position: Position)
+
+pub Break is Shown {
+  fn text(self) -> LogLine {
+    match self {
+      :wrong_position(expected, found) => "it sent position {found} where {expected} belongs"
+      :wrong_hash(position) =>
+        "position {position} isn't the parent of the entry after it, so the log may have changed"
+    }
+  }
+}
+
+// The end of a log, newest entry first.
+pub type Tail { pub readonly entries: List<Entry> = [] }
+  // No position is skipped or repeated.
+  claim every at, entry in @entries { entry.position == @entries[0].position - at }
+
+  // All the entries belong to one history.
+  claim every at in 1..@entries.size { @entries[at - 1].parent == @entries[at].hash }
+
+pub fn Tail.newest(self) -> Position? { @entries.first()?.position }
+
+pub fn Tail.oldest(self) -> Position? { @entries.last()?.position }
+
+pub fn Tail.at(self, position: Position) -> read Entry? {
+  newest = try @newest()
+  @entries.get(newest - position)
+}
+
+pub fn Tail.add_older(edit self, take entry: Entry) {
+  claim if succeeds { identical(@entries, old @entries + [old entry]) }
+
+  if @entries.last() is some(child) {
+    expected = child.position - 1
+    if entry.position != expected { fail Break.wrong_position(expected, entry.position) }
+    if child.parent != entry.hash { fail Break.wrong_hash(entry.position) }
+  }
+
+  @entries.push(entry)
+}

@@ -1,0 +1,36 @@
+// Builds logs for the tests from a line of words for each transaction. In "#pay a b=5", the request
+// is "pay", row a is read, and 5 is written to row b.
+import codec
+import sha256
+import ./log { Entry, Position }
+
+// Returns the log of these transactions, oldest first, from position 1.
+pub fn log_of(transactions: [Str]) -> List<Entry> {
+  var entries = List<Entry>()
+  for at, words in transactions {
+    parent = entries.last()?.hash
+    hash = codec.hex(sha256.sha256("{parent else ""} {words}")[..4])
+    var entry = Entry {
+      position: Position(at + 1),
+      hash,
+      parent,
+      request: none,
+      reads: Set(),
+      writes: Map(),
+    }
+
+    for word in words.words() {
+      if word.strip_prefix("#") is some(request) {
+        entry.request = request
+      } else if word.cut('=') is (row, some(value)) {
+        entry.writes[row] = value
+      } else {
+        entry.reads.add(word)
+      }
+    }
+
+    entries.push(entry)
+  }
+
+  entries
+}
