@@ -32,12 +32,14 @@ pub Break is Shown {
 }
 
 // The end of a log, newest entry first.
-pub type Tail { pub readonly entries: List<Entry> = [] }
+pub type Tail { pub readonly entries: List<Entry> }
   // No position is skipped or repeated.
   claim every at, entry in @entries { entry.position == @entries[0].position - at }
 
   // All the entries belong to one history.
   claim every at in 1..@entries.size { @entries[at - 1].parent == @entries[at].hash }
+
+pub fn Tail.new() -> Tail { Tail { entries: [] } }
 
 pub fn Tail.newest(self) -> Position? { @entries.first()?.position }
 

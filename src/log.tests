@@ -2,7 +2,7 @@ import ./samples { log_of }
 
 test "a tail finds the entries that it has read by position" {
   entries = log_of(["a=1", "b=2", "c=3"])
-  var tail = Tail {}
+  var tail = Tail()
   expect tail.newest() is none and tail.oldest() is none and tail.at(1) is none
 
   tail.add_older(entries[2])
@@ -14,14 +14,14 @@ test "a tail finds the entries that it has read by position" {
 
 test "a skipped or repeated position is refused" {
   entries = log_of(["a=1", "b=2", "c=3"])
-  var tail = Tail {}
+  var tail = Tail()
   tail.add_older(entries[2])
   expect tail.add_older(entries[0]) fails :wrong_position(2, 1)
   expect tail.add_older(entries[2]) fails :wrong_position(2, 3)
 }
 
 test "an entry from another history is refused" {
-  var tail = Tail {}
+  var tail = Tail()
   tail.add_older(log_of(["a=1", "b=2"])[1])
   expect tail.add_older(log_of(["a=9"])[0]) fails :wrong_hash(1)
 }

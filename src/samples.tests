@@ -34,3 +34,11 @@ pub fn log_of(transactions: [Str]) -> List<Entry> {
 
   entries
 }
+
+// Returns up to `size` entries from just before a position, newest first, as a server does.
+pub fn page_of(entries: [Entry], before: Int?, size: Int) -> List<Entry> {
+  entries
+    .filter(entry => entry.position < (before else Int.max_value()))
+    .last_items(size)
+    .reversed()
+}

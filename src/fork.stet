@@ -1,0 +1,75 @@
+// Searches two logs backward for their last shared entry.
+import ./log { Entry, Position, Tail }
+
+pub table Side | title: Str {
+  old_leader   | "the old leader"
+  new_leader   | "the new leader"
+}
+
+// One server's pages don't fit together.
+pub type BrokenLog { pub side: Side, pub reason: log.Break }
+
+// Both servers have the same hash at this position, but for different transactions.
+pub type Contradiction { pub position: Position }
+
+// A finished search.
+pub type Search {
+  pub readonly old_log: Tail,
+  pub readonly new_log: Tail,
+  pub readonly compared_back_to: Position?,  // none if no position was found in both logs
+  pub readonly shared: Position?,
+}
+
+// Reads pages until the tail reaches back to `position`. Returns false if the log ends first.
+fn reach<E>(
+  edit tail: Tail,
+  side: Side,
+  position: Position,
+  page: fn(Side, Position?) -> List<Entry> fails E,
+) -> Bool {
+  while tail.oldest() is some(oldest) and oldest > position {
+    entries = page(side, oldest)
+    if entries.is_empty() { return false }
+    add_page(edit tail, side, entries)
+  }
+
+  true
+}
+
+fn add_page(edit tail: Tail, side: Side, take entries: List<Entry>) {
+  for entry in take entries {
+    tail.add_older(entry) catch reason { fail BrokenLog { side, reason } }
+  }
+}
+
+fn is_shared(old_entry: Entry, new_entry: Entry) -> Bool {
+  if old_entry.hash != new_entry.hash { return false }
+  if old_entry != new_entry { fail Contradiction { position: old_entry.position } }
+  true
+}
+
+// `page` returns a server's entries from just before a position, or from the end of its log if that
+// is none. They come newest first, and there are none if the server has nothing older.
+pub fn search<E>(page: fn(Side, Position?) -> List<Entry> fails E) -> Search {
+  // The old leader goes first, so that an entry which reaches the new leader in between isn't taken
+  // for a stranded one.
+  var old_log = Tail(), new_log = Tail()
+  add_page(edit old_log, :old_leader, page(:old_leader, none))
+  add_page(edit new_log, :new_leader, page(:new_leader, none))
+
+  var compared_back_to: Position? = none
+  start = min(old_log.newest() else 0, new_log.newest() else 0)
+  for position in reverse 1..=start {
+    if not reach(edit old_log, :old_leader, position, page) { break }
+    if not reach(edit new_log, :new_leader, position, page) { break }
+
+    compared_back_to = position
+    old_entry = old_log.at(position) else panic("the old log reaches this position")
+    new_entry = new_log.at(position) else panic("the new log reaches this position")
+    if is_shared(old_entry, new_entry) {
+      return Search { old_log, new_log, compared_back_to, shared: position }
+    }
+  }
+
+  Search { old_log, new_log, compared_back_to, shared: none }
+}
