@@ -1,0 +1,39 @@
+import ./samples { log_of }
+
+fn verdicts(stranded: [Str], later: [Str]) -> List<Verdict> {
+  classify(log_of(stranded), log_of(later))
+}
+
+test "work on rows that the new leader left alone is recoverable" {
+  expect verdicts([], ["a=1"]) == []
+  expect verdicts(["a b=1", "b b=2"], ["a c=1"]) == [:recoverable, :recoverable]
+}
+
+test "a row that the new leader wrote conflicts, whether it was read or written" {
+  expect verdicts([each("a b=1", "a=1", "a a=1")], ["a=2", "c=1", "a=1"])
+    == [:conflicting([:written_since("a", 3)])]
+}
+
+test "writing a row that the new leader has read conflicts" {
+  expect verdicts(["address=2"], ["address parcel=1"])
+    == [:conflicting([:read_since("address", 1)])]
+}
+
+test "one conflicting row holds back the whole transaction, and all that was built on it" {
+  expect verdicts(["a=1 b=1", "b c=1", "c=2", "d=1"], ["a=2"]) == [
+    :conflicting([:written_since("a", 1)]),
+    :conflicting([:depends_on_conflict("b", 1)]),
+    :conflicting([:depends_on_conflict("c", 2)]),
+    :recoverable,
+  ]
+}
+
+test "a transaction doesn't depend on one that came later, or that only read its rows" {
+  expect verdicts(["b=1", "a b c b=2", "c=1"], ["a=2"])
+    == [:recoverable, :conflicting([:written_since("a", 1)]), :recoverable]
+}
+
+test "every conflicting row is named" {
+  expect verdicts(["a b=1 c=1"], ["a=1", "b=2 c"])
+    == [:conflicting([:written_since("b", 2), :read_since("c", 2), :written_since("a", 1)])]
+}
