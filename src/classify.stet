@@ -2,13 +2,22 @@
 import ./later_work { LaterWork }
 import ./log { Entry, Position, Row }
 
-// Why a transaction can't be replayed: the row, and the other transaction that's involved.
+// Why a transaction can't be replayed, with the position of the other one that's involved.
 pub type Conflict =
   | written_since(row: Row, new_position: Position)
   | read_since(row: Row, new_position: Position)
   | depends_on_conflict(row: Row, old_position: Position)
+  | retried_differently(row: Row, old_position: Position)
+  | request_reused(old_position: Position)
 
-pub type Verdict = recoverable | conflicting(List<Conflict>)
+// `retry` is an index into the new leader's later work.
+pub type Verdict =
+  | repeated(retry: Size, depends_on_conflict: Bool)
+  | recoverable
+  | conflicting(List<Conflict>)
+
+// Whether all that's built on this transaction has to be held back.
+fn Verdict.spreads_conflict(self) -> Bool { self is :conflicting(_) | :repeated(_, true) }
 
 // The stranded transactions that have been judged so far, which are the first of `stranded`.
 type Review {
@@ -16,21 +25,35 @@ type Review {
   later: LaterWork,
   verdicts: List<Verdict> = [],
   last_writers: Map<Row, Size> = Map(),
+  requests: Map<Text, Size> = Map(),
 }
 
 // Returns what stops the next stranded transaction from reading this row, or from writing it.
 fn Review.conflict_on(self, row: Str, is_written: Bool) -> Conflict? {
-  source = @last_writers.get(row) else return @clash_with_later_work(row, is_written)
+  source = @last_writers.get(row) else return clash(@later, 0, row, is_written)
+  writer = @stranded[source]
   match @verdicts[source] {
-    :conflicting(_) => :depends_on_conflict(row, @stranded[source].position)
+    :conflicting(_) | :repeated(_, true) => :depends_on_conflict(row, writer.position)
     :recoverable => none  // That one was cleared to write the row, and is replayed first.
+    :repeated(retry, false) => {
+      if @later.entries[retry].writes.get(row) != writer.writes.get(row) {
+        return :retried_differently(row, writer.position)
+      }
+
+      // The retry left the row as it was on the old leader, so only the work after that counts.
+      clash(@later, retry + 1, row, is_written)
+    }
   }
 }
 
-fn Review.clash_with_later_work(self, row: Str, is_written: Bool) -> Conflict? {
-  if @later.last_write(row) is some(at) { return :written_since(row, @later.entries[at].position) }
-  if is_written and @later.last_read(row) is some(at) {
-    return :read_since(row, @later.entries[at].position)
+// Looks at the new leader's work from index `start` on.
+fn clash(later: LaterWork, start: Int, row: Str, is_written: Bool) -> Conflict? {
+  if later.last_write(row) is some(at) and at >= start {
+    return :written_since(row, later.entries[at].position)
+  }
+
+  if is_written and later.last_read(row) is some(at) and at >= start {
+    return :read_since(row, later.entries[at].position)
   }
 
   none
@@ -50,7 +73,26 @@ fn Review.conflicts(self, entry: Entry) -> List<Conflict> {
   conflicts
 }
 
+fn Review.is_held_back(self, row: Str) -> Bool {
+  @last_writers.get(row) is some(source) and @verdicts[source].spreads_conflict()
+}
+
+fn Review.depends_on_conflict(self, entry: Entry) -> Bool {
+  entry.reads.any(row => @is_held_back(row)) or entry.writes.any((row, _) => @is_held_back(row))
+}
+
 fn Review.judge(self, entry: Entry) -> Verdict {
+  if entry.request is some(request) {
+    // This may be a duplicate, or a second step that no retry stands for. Only a person can tell.
+    if @requests.get(request) is some(earlier) {
+      return :conflicting([:request_reused(@stranded[earlier].position)])
+    }
+
+    if @later.retry_of(request) is some(retry) {
+      return :repeated(retry, @depends_on_conflict(entry))
+    }
+  }
+
   conflicts = @conflicts(entry)
   if conflicts.is_empty() { :recoverable } else { :conflicting(conflicts) }
 }
@@ -60,6 +102,7 @@ fn Review.judge_next(edit self) {
   entry = @stranded[at]
   @verdicts.push(@judge(entry))
   for row, _ in entry.writes { @last_writers[row] = at }
+  if entry.request is some(request) { @requests[request] = at }
 }
 
 // Returns a verdict for each of `stranded`. Both logs begin after the shared entry, oldest first.

@@ -37,3 +37,44 @@ test "every conflicting row is named" {
   expect verdicts(["a b=1 c=1"], ["a=1", "b=2 c"])
     == [:conflicting([:written_since("b", 2), :read_since("c", 2), :written_since("a", 1)])]
 }
+
+// ## Retries
+
+test "a request that was retried is repeated, whatever the retry did" {
+  expect verdicts(["#pay a a=1"], ["b=1", each("#pay a a=1", "#pay a a=2", "#pay z=1", "#pay")])
+    == [:repeated(1, false)]
+}
+
+test "the same writes aren't a retry without the same request" {
+  expect verdicts([each("a a=1", "#pay a a=1")], [each("a a=1", "#other a a=1")])
+    == [:conflicting([:written_since("a", 1)])]
+}
+
+test "work that was built on a faithful retry is recoverable" {
+  expect verdicts(["#pay a a=1", "a a=2", "a b=1"], ["#pay a a=1"])
+    == [:repeated(0, false), :recoverable, :recoverable]
+}
+
+test "work that was built on a retry with another result conflicts" {
+  expect verdicts(["#pay a=1", "a b=1"], [each("#pay a=2", "#pay z=1")])[1]
+    == :conflicting([:retried_differently("a", 1)])
+}
+
+test "a row that changed after the retry conflicts, even if it changed back" {
+  expect verdicts(["#pay a=1", "a=2"], ["#pay a=1", "a=3", "a=1"])[1]
+    == :conflicting([:written_since("a", 3)])
+}
+
+test "a conflict spreads through a repeated transaction" {
+  expect verdicts(["a=1", "#pay a b=1", "b c=1"], ["a=2", "#pay a b=1"]) == [
+    :conflicting([:written_since("a", 1)]),
+    :repeated(1, true),
+    :conflicting([:depends_on_conflict("b", 2)]),
+  ]
+}
+
+test "a second stranded transaction with the same request is left to a person" {
+  reused: Verdict = :conflicting([:request_reused(1)])
+  expect verdicts(["#pay a=1", "#pay b=1"], []) == [:recoverable, reused]
+  expect verdicts(["#pay a=1", "#pay b=1"], ["#pay a=1"]) == [:repeated(0, false), reused]
+}
