@@ -1,0 +1,121 @@
+// Checks the verdicts against a slow model of README.md's rules, and by replaying them.
+import random
+import ./classify { Verdict, classify }
+import ./log { Entry }
+import ./samples { log_of }
+
+const rows: List<Text> = ["a", "b", "c", "d", "e", "f"]
+
+// There are few rows, values and requests, so that they often meet.
+fn random_words(edit rng: random.Rng) -> Text {
+  var words = if rng.below(2) == 0 { "#{rng.below(6)}" } else { "" }
+  for row in rows {
+    if rng.below(6) == 0 { words += " {row}" }
+    if rng.below(5) == 0 { words += " {row}={rng.below(2)}" }
+  }
+
+  words
+}
+
+// About half of the new leader's transactions are copies of stranded ones.
+fn for_many_failovers(seed: u64, check: fn([Entry], [Entry])) {
+  var rng = random.new(seed)
+  for _ in 0..30 {
+    var stranded = List<Text>(), later = List<Text>()
+    for _ in 0..=rng.below(7) { stranded.push(random_words(edit rng)) }
+    for _ in 0..rng.below(4) {
+      is_copy = rng.below(2) == 0
+      later.push(if is_copy { stranded[rng.below(stranded.size)] } else { random_words(edit rng) })
+    }
+
+    check(log_of(stranded.map(words => words[..])), log_of(later.map(words => words[..])))
+  }
+}
+
+fn rows_of(entry: Entry) -> List<Text> {
+  rows.filter(row => entry.reads.has(row) or entry.writes.has(row))
+}
+
+fn same_request(a: Entry, b: Entry) -> Bool { a.request is not none and a.request == b.request }
+
+type Class = repeated | recoverable | conflicting
+
+table class_of(verdict: Verdict) -> Class {
+  :repeated(_, _) => :repeated
+  :recoverable    => :recoverable
+  :conflicting(_) => :conflicting
+}
+
+fn rests_on_conflict(stranded: [Entry], classes: [Class], at: Int) -> Bool {
+  for earlier in 0..at {
+    if not rows_of(stranded[at]).any(row => stranded[earlier].writes.has(row)) { continue }
+    if classes[earlier] is :conflicting or rests_on_conflict(stranded, classes, earlier) {
+      return true
+    }
+  }
+
+  false
+}
+
+fn expected_class(stranded: [Entry], later: [Entry], classes: [Class]) -> Class {
+  at = classes.size
+  entry = stranded[at]
+  if stranded[..at].any(other => same_request(entry, other)) { return :conflicting }
+  if later.any(other => same_request(entry, other)) { return :repeated }
+  if rests_on_conflict(stranded, classes, at) { return :conflicting }
+
+  for row in rows_of(entry) {
+    var start = 0, is_different = false
+    for earlier, writer in stranded[..at] {
+      if classes[earlier] is not :repeated or not writer.writes.has(row) { continue }
+      retry = later.find_where(other => same_request(writer, other)) else panic("it's repeated")
+      is_different = later[retry].writes.get(row) != writer.writes.get(row)
+      start = retry + 1
+    }
+
+    if is_different { return :conflicting }
+    for other in later[start..] {
+      if other.writes.has(row) or (entry.writes.has(row) and other.reads.has(row)) {
+        return :conflicting
+      }
+    }
+  }
+
+  :recoverable
+}
+
+test "the verdicts match a slow model" (seed: u64) {
+  for_many_failovers(seed, (stranded, later) => {
+    var expected = List<Class>()
+    for _ in stranded { expected.push(expected_class(stranded, later, expected)) }
+    expect classify(stranded, later).map(verdict => class_of(verdict)) == expected
+  })
+}
+
+// A database whose missing rows are as they were at the shared entry.
+type Database { values: Map<Text, Text> = Map(), requests: Set<Text> = Set() }
+
+fn Database.apply(edit self, entry: Entry) {
+  for row, value in entry.writes { @values[row] = value }
+  if entry.request is some(request) { @requests.add(request) }
+}
+
+test "a replayed transaction finds its rows as they were, and its request not yet done" (
+  seed: u64,
+) {
+  for_many_failovers(seed, (stranded, later) => {
+    var old_leader = Database {}, new_leader = Database {}
+    for entry in later { new_leader.apply(entry) }
+
+    for at, verdict in classify(stranded, later) {
+      entry = stranded[at]
+      if verdict is :recoverable {
+        expect rows_of(entry).all(row => new_leader.values.get(row) == old_leader.values.get(row))
+        if entry.request is some(request) { expect not new_leader.requests.has(request) }
+        new_leader.apply(entry)
+      }
+
+      old_leader.apply(entry)
+    }
+  })
+}
