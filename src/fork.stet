@@ -73,3 +73,17 @@ pub fn search<E>(page: fn(Side, Position?) -> List<Entry> fails E) -> Search {
 
   Search { old_log, new_log, compared_back_to, shared: none }
 }
+
+// The shared entry, and what each server did after it, oldest first.
+pub data Fork { shared: Entry, stranded: List<Entry>, later: List<Entry> }
+
+pub fn Search.into_fork(take self) -> Fork? {
+  position = try @shared
+  Search { old_log, new_log, .. } = take self
+  shared = copy old_log.at(position) else panic("the shared entry was read")
+  Fork {
+    shared,
+    stranded: old_log.into_entries_after(position),
+    later: new_log.into_entries_after(position),
+  }
+}

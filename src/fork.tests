@@ -1,10 +1,4 @@
-import ./samples { log_of, page_of }
-
-fn search_logs(old_log: [Entry], new_log: [Entry], page_size: Int = 2) -> Search {
-  search((side, before) => {
-    page_of(if side is :old_leader { old_log } else { new_log }, before, page_size)
-  })
-}
+import ./samples { log_of, page_of, search_logs }
 
 fn shared_by(old_log: [Str], new_log: [Str]) -> Position? {
   search_logs(log_of(old_log), log_of(new_log), each(1, 2, 100)).shared
@@ -77,4 +71,8 @@ test "the search agrees with a forward comparison" (
 
   search = search_logs(log_of(old_words), log_of(new_words), page_size)
   expect (search.shared else 0) == common
+  if search.into_fork() is some(fork) {
+    expect fork.stranded == log_of(old_words)[common..]
+      and fork.later == log_of(new_words)[common..]
+  }
 }

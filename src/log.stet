@@ -61,3 +61,13 @@ pub fn Tail.add_older(edit self, take entry: Entry) {
 
   @entries.push(entry)
 }
+
+// Returns the entries after one that this tail has, oldest first.
+pub fn Tail.into_entries_after(take self, position: Position) -> List<Entry> {
+  require @at(position) is not none
+
+  var entries = take @entries
+  entries.truncate(entries[0].position - position)
+  entries.reverse()
+  entries
+}

@@ -2,6 +2,7 @@
 // is "pay", row a is read, and 5 is written to row b.
 import codec
 import sha256
+import ./fork { Search, search }
 import ./log { Entry, Position }
 
 // Returns the log of these transactions, oldest first, from position 1.
@@ -41,4 +42,10 @@ pub fn page_of(entries: [Entry], before: Int?, size: Int) -> List<Entry> {
     .filter(entry => entry.position < (before else Int.max_value()))
     .last_items(size)
     .reversed()
+}
+
+pub fn search_logs(old_log: [Entry], new_log: [Entry], page_size: Int = 2) -> Search {
+  search((side, before) => {
+    page_of(if side is :old_leader { old_log } else { new_log }, before, page_size)
+  })
 }

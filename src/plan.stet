@@ -1,0 +1,160 @@
+// The review plan, as it's written in JSON.
+import json { Json, RawJson }
+import ./classify { Conflict, Verdict, classify }
+import ./fork { Fork, Search }
+import ./log { Entry, Position, Row }
+
+// Without a shared entry, `stranded` is null and not empty, so that nobody reads "nothing was
+// lost".
+pub data Plan {
+  summary: Text,
+  old_leader: Examined,
+  new_leader: Examined,
+  compared_back_to: Position?,
+  last_shared_entry: SharedEntry?,
+  stranded: List<Item>?,
+}
+
+pub Plan is Json { writes_null = true }
+
+// The position is none if the server's log is empty.
+pub data Examined { server: Text, last_position_examined: Position? }
+pub Examined is Json { writes_null = true }
+
+pub data SharedEntry is Json { position: Position, hash: Text }
+
+pub type Class = repeated | recoverable | conflicting
+
+// One stranded transaction, with all that's needed to replay it.
+pub data Item is Json {
+  position: Position,
+  verdict: Class,
+  retry: Retry?,
+  conflicts: List<Reason>?,
+  hash: Text,
+  request: Text?,
+  reads: List<Row>,
+  writes: Map<Row, RawJson>,
+}
+
+pub data Retry is Json {
+  new_position: Position,
+  differing_rows: List<Row>,
+  depends_on_conflict: Bool,
+}
+
+pub data Reason is Json {
+  cause: Text,
+  row: Row? = none,
+  old_position: Position? = none,
+  new_position: Position? = none,
+}
+
+fn reason_for(conflict: Conflict) -> Reason {
+  match conflict {
+    :written_since(row, new_position) => Reason { cause: "written_since", row, new_position }
+    :read_since(row, new_position) => Reason { cause: "read_since", row, new_position }
+    :depends_on_conflict(row, old_position) => Reason {
+      cause: "depends_on_conflict",
+      row,
+      old_position,
+    }
+    :retried_differently(row, old_position) => Reason {
+      cause: "retried_differently",
+      row,
+      old_position,
+    }
+    :request_reused(old_position) => Reason { cause: "request_reused", old_position }
+  }
+}
+
+// Returns the rows that only one of the two wrote, or that they left with different contents.
+fn differing_rows(original: Entry, retry: Entry) -> List<Row> {
+  original.writes.keys().filter(row => retry.writes.get(row) != original.writes.get(row))
+    + retry.writes.keys().filter(row => not original.writes.has(row))
+}
+
+table class_of(verdict: Verdict) -> Class {
+  :repeated(_, _) => :repeated
+  :recoverable    => :recoverable
+  :conflicting(_) => :conflicting
+}
+
+fn retry_for(entry: Entry, verdict: Verdict, later: [Entry]) -> Retry? {
+  :repeated(at, depends_on_conflict) = verdict else return none
+  retry = later[at]
+  Retry {
+    new_position: retry.position,
+    differing_rows: differing_rows(entry, retry),
+    depends_on_conflict,
+  }
+}
+
+fn raw_writes(entry: Entry) -> Map<Row, RawJson> {
+  var writes = Map<Row, RawJson>()
+  for row, value in entry.writes {
+    writes[row] = RawJson.read_json(value) else panic("a row's contents are JSON")
+  }
+
+  writes
+}
+
+fn item_for(entry: Entry, verdict: Verdict, later: [Entry]) -> Item {
+  Item {
+    position: entry.position,
+    verdict: class_of(verdict),
+    retry: retry_for(entry, verdict, later),
+    conflicts: if verdict is :conflicting(all) { all.map(each => reason_for(each)) } else { none },
+    hash: entry.hash,
+    request: entry.request,
+    reads: entry.reads.keys(),
+    writes: raw_writes(entry),
+  }
+}
+
+fn items_for(fork: Fork) -> List<Item> {
+  var items = List<Item>()
+  for at, verdict in classify(fork.stranded, fork.later) {
+    items.push(item_for(fork.stranded[at], verdict, fork.later))
+  }
+
+  items
+}
+
+fn summarize(shared: Position, items: [Item]) -> Text {
+  if items.is_empty() {
+    return "Nothing is stranded: the new leader has the old one's last entry."
+  }
+
+  counts = Class.all.map(class => "{items.count(item => item.verdict == class)} {class.name}")
+  "{items.size.with_noun("transaction", "transactions")} stranded after position {shared}: {counts.join(", ")}."
+}
+
+fn explain_no_fork(compared_back_to: Position?) -> Text {
+  reason = match compared_back_to {
+    none => "the logs have no position in common"
+    some(1) => "the logs differ from their first entry"
+    some(position) => "the logs differ back to position {position}, and one has nothing older"
+  }
+
+  "No shared entry was found, so nothing is classified: {reason}."
+}
+
+pub fn make_plan(take search: Search, old_server: Str, new_server: Str) -> Plan {
+  var plan = Plan {
+    summary: explain_no_fork(search.compared_back_to),
+    old_leader: Examined { server: old_server, last_position_examined: search.old_log.newest() },
+    new_leader: Examined { server: new_server, last_position_examined: search.new_log.newest() },
+    compared_back_to: search.compared_back_to,
+    last_shared_entry: none,
+    stranded: none,
+  }
+
+  fork = search.into_fork() else return plan
+
+  items = items_for(fork)
+  plan.summary = summarize(fork.shared.position, items)
+  plan.last_shared_entry = SharedEntry { position: fork.shared.position, hash: fork.shared.hash }
+  plan.stranded = items
+  plan
+}
