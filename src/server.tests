@@ -1,0 +1,67 @@
+import web
+
+fn page_with(entries: Str, server: Str = "db-1") -> web.SendResult {
+  web.reply(200, "\{\"server\": \"{server}\", \"entries\": [{entries}]}")
+}
+
+fn read_entries(entries: Str) -> List<Entry> {
+  var http = web.FakeHttp { replies: [page_with(entries)] }
+  var server = Server("https://db.example", none, 50)
+  with Http = edit http { server.page(none) }
+}
+
+test "an entry is read with one spelling for each value" {
+  entries = read_entries(
+    `{"position": 7, "hash": "h7", "parent": "h6", "request": "pay", "reads": ["a", "a"],`
+      + `"writes": {"a": {"y": 1.50, "x": 9007199254740993}, "b": null}}`
+  )
+  expect entries == [
+    Entry {
+      position: 7,
+      hash: "h7",
+      parent: "h6",
+      request: "pay",
+      reads: Set.of(["a"]),
+      writes: Map.of_pairs([("a", `{"x":9007199254740993,"y":1.5}`), ("b", "null")]),
+    },
+  ]
+}
+
+test "an entry that could mislead the review is refused" {
+  expect read_entries(`{"position": 1, "hash": "h", "reads": [], "writes": {}}`).size == 1
+
+  entry = each(
+    `{"position": 1, "hash": "h", "writes": {}}`,
+    `{"position": 1, "hash": "h", "reads": null, "writes": {}}`,
+    `{"position": 1, "hash": "h", "reads": []}`,
+    `{"position": 0, "hash": "h", "reads": [], "writes": {}}`,
+    `{"position": 1, "hash": "", "reads": [], "writes": {}}`,
+    `{"position": 1, "hash": "h", "request": "", "reads": [], "writes": {}}`,
+    `{"position": 1, "hash": "h", "request_id": "pay", "reads": [], "writes": {}}`,
+    `{"position": 1, "hash": "h", "request": "\ud800", "reads": [], "writes": {}}`,
+    `{"position": 1, "hash": "h", "reads": [], "writes": {"a": 1, "a": 2}}`,
+  )
+  expect read_entries(entry) fails json.Error { .. }
+}
+
+test "pages are asked for by position, and asked for again after a server error" {
+  var http = web.FakeHttp { replies: [page_with(""), web.reply(500), page_with("")] }
+  var server = Server("https://db.example/admin", none, 50)
+  with Http = edit http { expect server.page(none) == [] and server.page(7) == [] }
+
+  expect server.name == "db-1"
+  expect http.sent.map(sent => sent.url) == [
+    "https://db.example/admin/log?limit=50",
+    "https://db.example/admin/log?limit=50&before=7",
+    "https://db.example/admin/log?limit=50&before=7",
+  ]
+}
+
+test "pages from two servers behind one address are refused" {
+  var http = web.FakeHttp { replies: [page_with(""), page_with("", "db-2")] }
+  var server = Server("https://db.example", none, 50)
+  with Http = edit http {
+    _ = server.page(none)
+    expect server.page(7) fails error.Error { .. }
+  }
+}
