@@ -1,7 +1,7 @@
 // Searches two logs backward for their last shared entry.
 import ./log { Entry, Position, Tail }
 
-pub table Side | title: Str {
+pub table Side | title: LogLine {
   old_leader   | "the old leader"
   new_leader   | "the new leader"
 }
