@@ -126,7 +126,9 @@ fn summarize(shared: Position, items: [Item]) -> Text {
     return "Nothing is stranded: the new leader has the old one's last entry."
   }
 
-  counts = Class.all.map(class => "{items.count(item => item.verdict == class)} {class.name}")
+  counts = Class.all.map(
+    class => "{items.count(item => item.verdict == class).with_commas()} {class.name}"
+  )
   "{items.size.with_noun("transaction", "transactions")} stranded after position {shared}: {counts.join(", ")}."
 }
 

@@ -1,0 +1,48 @@
+#!/usr/bin/env python3
+# Runs the built program, $PROGRAM, over real sockets: on the demo, on long logs and on very large
+# transactions. An argument sets the length of the long logs.
+import json
+import os
+import pathlib
+import subprocess
+import sys
+import threading
+
+sys.dont_write_bytecode = True
+sys.path.insert(0, str(pathlib.Path(__file__).resolve().parent.parent / "demo"))
+from serve import LATER, SHARED, STRANDED, make_server, transaction
+
+
+def review(stranded, later):
+    with make_server(0, SHARED + stranded, SHARED + later) as server:
+        threading.Thread(target=server.serve_forever, daemon=True).start()
+        url = f"http://127.0.0.1:{server.server_port}"
+        command = [os.environ["PROGRAM"], "--old", f"{url}/old", "--new", f"{url}/new", "--out", "plan.json"]
+        subprocess.run(command, check=True, timeout=300)
+        server.shutdown()
+
+    plan = json.loads(pathlib.Path("plan.json").read_text())
+    assert plan["last_shared_entry"]["position"] == len(SHARED)
+    assert plan["old_leader"]["last_position_examined"] == len(SHARED) + len(stranded)
+    assert plan["new_leader"]["last_position_examined"] == len(SHARED) + len(later)
+    assert [transaction(item["request"], item["reads"], item["writes"]) for item in plan["stranded"]] == stranded
+    return [item["verdict"] for item in plan["stranded"]]
+
+
+assert review(STRANDED, LATER) == ["repeated", "recoverable", "conflicting", "conflicting"]
+
+# Every third request is retried, and every third is a link in one long chain from a conflict.
+length = int(sys.argv[1]) if len(sys.argv) > 1 else 60_000
+stranded, later = [], [transaction("first", [], {"chain/0": 0})]
+for n in range(length // 3):
+    payment = transaction(f"pay-{n}", [f"accounts/{n}"], {f"accounts/{n}": {"credit": n}})
+    stranded.append(payment)
+    stranded.append(transaction(f"note-{n}", [f"accounts/{n}"], {f"notes/{n}": "paid"}))
+    stranded.append(transaction(f"link-{n}", [f"chain/{n}"], {f"chain/{n + 1}": n}))
+    later += [payment] + [transaction(f"visit-{n}-{k}", ["menu"], {f"visits/{n}": k}) for k in range(2)]
+assert review(stranded, later) == ["repeated", "recoverable", "conflicting"] * (length // 3)
+
+# Each of these is larger than a usual limit on a response, and the last conflicts on one row only.
+rows = {f"photos/{n}": "x" * 200 for n in range(100_000)}
+stranded = [transaction("import", [], rows), transaction("edit", list(rows), {"stock/lamp": None})]
+assert review(stranded, [LATER[0], stranded[0]]) == ["repeated", "conflicting"]
