@@ -19,6 +19,29 @@ pub type Search {
   pub readonly compared_back_to: Position?,  // none if no position was found in both logs
   pub readonly shared: Position?,
 }
+  // Both servers sent the shared entry, with the same hash, parent, request, reads and writes.
+  claim if @shared is some(position) { agree_at(@old_log, @new_log, position) }
+
+  // It's the last one that they share. If there's none, nothing that was compared is shared.
+  claim every position: Position {
+    if @compared_back_to is some(oldest) and position >= oldest and @shared != position {
+      not agree_at(@old_log, @new_log, position)
+    }
+  }
+  claim @shared is none or @shared == @compared_back_to
+
+spec fn agree_at(old_log: Tail, new_log: Tail, position: Position) -> Bool {
+  old_log.at(position) is some(a) and new_log.at(position) is some(b) and a == b
+}
+
+spec fn differ_at(old_log: Tail, new_log: Tail, position: Position) -> Bool {
+  old_log.at(position) is some(a) and new_log.at(position) is some(b) and a.hash != b.hash
+}
+
+spec fn has_grown(before: Tail, after: Tail) -> Bool {
+  before.entries.size <= after.entries.size
+    and every at, entry in before.entries { identical(after.entries[at], entry) }
+}
 
 // Reads pages until the tail reaches back to `position`. Returns false if the log ends first.
 fn reach<E>(
@@ -27,7 +50,12 @@ fn reach<E>(
   position: Position,
   page: fn(Side, Position?) -> List<Entry> fails E,
 ) -> Bool {
+  claim has_grown(old tail, tail)
+  claim if succeeds and result and tail.oldest() is some(oldest) { oldest <= position }
+
   while tail.oldest() is some(oldest) and oldest > position {
+    invariant has_grown(old tail, tail)
+
     entries = page(side, oldest)
     if entries.is_empty() { return false }
     add_page(edit tail, side, entries)
@@ -37,7 +65,11 @@ fn reach<E>(
 }
 
 fn add_page(edit tail: Tail, side: Side, take entries: List<Entry>) {
+  claim has_grown(old tail, tail)
+
   for entry in take entries {
+    invariant has_grown(old tail, tail)
+
     tail.add_older(entry) catch reason { fail BrokenLog { side, reason } }
   }
 }
@@ -60,6 +92,12 @@ pub fn search<E>(page: fn(Side, Position?) -> List<Entry> fails E) -> Search {
   var compared_back_to: Position? = none
   start = min(old_log.newest() else 0, new_log.newest() else 0)
   for position in reverse 1..=start {
+    invariant start == 0 or start == min(old_log.newest() else 0, new_log.newest() else 0)
+    invariant (compared_back_to else start + 1) == position + 1
+    invariant every done: Position {
+      if position < done <= start { differ_at(old_log, new_log, done) }
+    }
+
     if not reach(edit old_log, :old_leader, position, page) { break }
     if not reach(edit new_log, :new_leader, position, page) { break }
 
@@ -74,10 +112,24 @@ pub fn search<E>(page: fn(Side, Position?) -> List<Entry> fails E) -> Search {
   Search { old_log, new_log, compared_back_to, shared: none }
 }
 
+// Whether `entries` are all that the tail has after this position, each once and in order.
+spec fn is_rest_of(tail: Tail, position: Position, entries: [Entry]) -> Bool {
+  tail.newest() == position + entries.size and every at, entry in entries {
+    entry.position == position + 1 + at and identical(tail.at(entry.position), some(entry))
+  }
+}
+
 // The shared entry, and what each server did after it, oldest first.
 pub data Fork { shared: Entry, stranded: List<Entry>, later: List<Entry> }
 
 pub fn Search.into_fork(take self) -> Fork? {
+  claim (result is none) == (old @shared is none)
+  claim if result is some(fork) {
+    old @shared == fork.shared.position
+      and is_rest_of(old @old_log, fork.shared.position, fork.stranded)
+      and is_rest_of(old @new_log, fork.shared.position, fork.later)
+  }
+
   position = try @shared
   Search { old_log, new_log, .. } = take self
   shared = copy old_log.at(position) else panic("the shared entry was read")

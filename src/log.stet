@@ -65,6 +65,9 @@ pub fn Tail.add_older(edit self, take entry: Entry) {
 // Returns the entries after one that this tail has, oldest first.
 pub fn Tail.into_entries_after(take self, position: Position) -> List<Entry> {
   require @at(position) is not none
+  claim result.size == old @entries[0].position - position
+  claim every at, entry in result { identical(entry, (old @entries)[result.size - 1 - at]) }
+  claim every at, entry in result { entry.position == position + 1 + at }
 
   var entries = take @entries
   entries.truncate(entries[0].position - position)
