@@ -1,6 +1,7 @@
 // Decides which stranded transactions still apply on the new leader.
-import ./later_work { LaterWork }
+import ./later_work { LaterWork, lists_last_writes, lists_requests, note_writes }
 import ./log { Entry, Position, Row }
+import ./rules
 
 // Why a transaction can't be replayed, with the position of the other one that's involved.
 pub type Conflict =
@@ -27,9 +28,29 @@ type Review {
   last_writers: Map<Row, Size> = Map(),
   requests: Map<Text, Size> = Map(),
 }
+  claim @verdicts.size <= @stranded.size
+  claim lists_last_writes(@last_writers, @stranded[..@verdicts.size])
+  claim lists_requests(@requests, @stranded[..@verdicts.size])
+  claim every at, verdict in @verdicts {
+    rules.all_hold(@stranded, @later.entries, @verdicts[..at], verdict)
+  }
 
 // Returns what stops the next stranded transaction from reading this row, or from writing it.
 fn Review.conflict_on(self, row: Str, is_written: Bool) -> Conflict? {
+  claim if @is_held_back(row) { result is not none }
+  claim if result is not none
+      and @stranded.get(@verdicts.size) is some(entry)
+      and rules.touches(entry, row)
+      and entry.writes.has(row) == is_written {
+    rules.is_disputed(@stranded, @later.entries, @verdicts, row)
+  }
+
+  claim if result is none
+      and @stranded.get(@verdicts.size) is some(entry)
+      and entry.writes.has(row) == is_written {
+    rules.is_clear(@stranded, @later.entries, @verdicts, row)
+  }
+
   source = @last_writers.get(row) else return clash(@later, 0, row, is_written)
   writer = @stranded[source]
   match @verdicts[source] {
@@ -60,12 +81,25 @@ fn clash(later: LaterWork, start: Int, row: Str, is_written: Bool) -> Conflict? 
 }
 
 fn Review.conflicts(self, entry: Entry) -> List<Conflict> {
+  claim result.is_empty() == every row: Row {
+    if rules.touches(entry, row) { @conflict_on(row, entry.writes.has(row)) is none }
+  }
+
   var conflicts = List<Conflict>()
   for row, _ in entry.writes {
+    invariant conflicts.is_empty()
+      == every done, _ in entry.writes { _rest.has(done) or @conflict_on(done, true) is none }
+
     if @conflict_on(row, is_written: true) is some(conflict) { conflicts.push(conflict) }
   }
 
   for row in entry.reads {
+    invariant conflicts.is_empty() == every done: Row {
+      if entry.writes.has(done) or (entry.reads.has(done) and not _rest.has(done)) {
+        @conflict_on(done, entry.writes.has(done)) is none
+      }
+    }
+
     if entry.writes.has(row) { continue }
     if @conflict_on(row, is_written: false) is some(conflict) { conflicts.push(conflict) }
   }
@@ -74,6 +108,10 @@ fn Review.conflicts(self, entry: Entry) -> List<Conflict> {
 }
 
 fn Review.is_held_back(self, row: Str) -> Bool {
+  claim result == any at, verdict in @verdicts {
+    rules.is_held_back(verdict) and @stranded[at].writes.has(row)
+  }
+
   @last_writers.get(row) is some(source) and @verdicts[source].spreads_conflict()
 }
 
@@ -82,6 +120,9 @@ fn Review.depends_on_conflict(self, entry: Entry) -> Bool {
 }
 
 fn Review.judge(self, entry: Entry) -> Verdict {
+  proved require @verdicts.size < @stranded.size and identical(entry, @stranded[@verdicts.size])
+  claim rules.all_hold(@stranded, @later.entries, @verdicts, result)
+
   if entry.request is some(request) {
     // This may be a duplicate, or a second step that no retry stands for. Only a person can tell.
     if @requests.get(request) is some(earlier) {
@@ -98,15 +139,20 @@ fn Review.judge(self, entry: Entry) -> Verdict {
 }
 
 fn Review.judge_next(edit self) {
+  claim identical(@stranded, old @stranded) and identical(@later, old @later)
+
   at = @verdicts.size
   entry = @stranded[at]
   @verdicts.push(@judge(entry))
-  for row, _ in entry.writes { @last_writers[row] = at }
+  note_writes(edit @last_writers, entry, at)
   if entry.request is some(request) { @requests[request] = at }
 }
 
 // Returns a verdict for each of `stranded`. Both logs begin after the shared entry, oldest first.
 pub fn classify(stranded: [Entry], later: [Entry]) -> List<Verdict> {
+  claim result.size == stranded.size
+  claim every at, verdict in result { rules.all_hold(stranded, later, result[..at], verdict) }
+
   var review = Review { stranded, later: LaterWork(later) }
   while review.verdicts.size < stranded.size { review.judge_next() }
   review.verdicts

@@ -8,12 +8,59 @@ pub type LaterWork {
   last_reads: Map<Row, Size>,
   requests: Map<Text, Size>,
 }
+  claim lists_last_writes(@last_writes, @entries)
+  claim lists_last_reads(@last_reads, @entries)
+  claim lists_requests(@requests, @entries)
+
+pub spec fn lists_last_writes(index: Map<Row, Size>, entries: [Entry]) -> Bool {
+  (every row, at in index { at < entries.size and entries[at].writes.has(row) })
+    and every at, entry in entries {
+      every row, _ in entry.writes { index.get(row) is some(last) and last >= at }
+    }
+}
+
+spec fn lists_last_reads(index: Map<Row, Size>, entries: [Entry]) -> Bool {
+  (every row, at in index { at < entries.size and entries[at].reads.has(row) })
+    and every at, entry in entries {
+      every row in entry.reads { index.get(row) is some(last) and last >= at }
+    }
+}
+
+pub spec fn lists_requests(index: Map<Text, Size>, entries: [Entry]) -> Bool {
+  (every request, at in index { at < entries.size and entries[at].request == request })
+    and every entry in entries {
+      if entry.request is some(request) { index.has(request) }
+    }
+}
+
+// Points the index at `at` for each of the rows that this entry wrote.
+pub fn note_writes(edit index: Map<Row, Size>, entry: Entry, at: Size) {
+  claim every row: Row {
+    index.get(row) == if entry.writes.has(row) { some(at) } else { (old index).get(row) }
+  }
+
+  for row, _ in entry.writes { index[row] = at }
+}
+
+fn note_reads(edit index: Map<Row, Size>, entry: Entry, at: Size) {
+  claim every row: Row {
+    index.get(row) == if entry.reads.has(row) { some(at) } else { (old index).get(row) }
+  }
+
+  for row in entry.reads { index[row] = at }
+}
 
 pub fn LaterWork.new(entries: [Entry]) -> LaterWork {
+  claim identical(result.entries, entries)
+
   var last_writes = Map<Row, Size>(), last_reads = Map<Row, Size>(), requests = Map<Text, Size>()
   for at, entry in entries {
-    for row, _ in entry.writes { last_writes[row] = at }
-    for row in entry.reads { last_reads[row] = at }
+    invariant lists_last_writes(last_writes, entries[..at])
+    invariant lists_last_reads(last_reads, entries[..at])
+    invariant lists_requests(requests, entries[..at])
+
+    note_writes(edit last_writes, entry, at)
+    note_reads(edit last_reads, entry, at)
     if entry.request is some(request) and not requests.has(request) { requests[request] = at }
   }
 

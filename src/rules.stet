@@ -1,0 +1,161 @@
+// What a verdict promises. Only claims use this, and it calls none of the code that it judges.
+//
+// In each rule, `before` has the verdicts of the first stranded transactions, and the one that's
+// being judged is the next.
+import ./classify { Verdict, classify }
+import ./log { Entry, Row }
+
+pub spec fn all_hold(
+  stranded: [Entry],
+  later: [Entry],
+  before: [Verdict],
+  verdict: Verdict,
+) -> Bool {
+  spreads_conflicts(stranded, before, verdict)
+    and recognizes_retries(stranded, later, before, verdict)
+    and spares_later_work(stranded, later, before, verdict)
+    and has_cause(stranded, later, before, verdict)
+}
+
+pub spec fn touches(entry: Entry, row: Row) -> Bool {
+  entry.reads.has(row) or entry.writes.has(row)
+}
+
+pub spec fn same_request(a: Entry, b: Entry) -> Bool {
+  a.request is not none and a.request == b.request
+}
+
+// Whether an entry read or overwrote something that an earlier one wrote.
+pub spec fn depends_on(entry: Entry, earlier: Entry) -> Bool {
+  any row, _ in earlier.writes { touches(entry, row) }
+}
+
+pub spec fn is_held_back(verdict: Verdict) -> Bool {
+  verdict is :conflicting(_) | :repeated(_, true)
+}
+
+// What depends on a transaction that's held back is held back too.
+pub spec fn spreads_conflicts(stranded: [Entry], before: [Verdict], verdict: Verdict) -> Bool {
+  before.size < stranded.size and every earlier, its_verdict in before {
+    if is_held_back(its_verdict) and depends_on(stranded[before.size], stranded[earlier]) {
+      is_held_back(verdict)
+    }
+  }
+}
+
+// A request is repeated if the new leader has it, unless it's the old leader's second use of that
+// request, which conflicts.
+pub spec fn recognizes_retries(
+  stranded: [Entry],
+  later: [Entry],
+  before: [Verdict],
+  verdict: Verdict,
+) -> Bool {
+  entry = stranded.get(before.size) else return false
+  is_reused = any earlier in 0..before.size { same_request(entry, stranded[earlier]) }
+  is_retried = any other in later { same_request(entry, other) }
+  match verdict {
+    :repeated(retry, _) =>
+      not is_reused and retry < later.size and same_request(entry, later[retry])
+    :recoverable => not is_reused and not is_retried
+    :conflicting(_) => is_reused or not is_retried
+  }
+}
+
+// Whether replaying `entry` would ignore, overwrite or undermine what `other` did with this row.
+pub spec fn clashes_on(entry: Entry, other: Entry, row: Row) -> Bool {
+  (touches(entry, row) and other.writes.has(row))
+    or (entry.writes.has(row) and other.reads.has(row))
+}
+
+// Whether a retry of an earlier stranded transaction, at or after later[at], wrote the same
+// contents to this row as its original did.
+pub spec fn is_restored(
+  stranded: [Entry],
+  later: [Entry],
+  before: [Verdict],
+  row: Row,
+  at: Int,
+) -> Bool {
+  before.size <= stranded.size and any earlier, verdict in before {
+    verdict is :repeated(retry, _)
+      and at <= retry < later.size
+      and stranded[earlier].writes.has(row)
+      and later[retry].writes.get(row) == stranded[earlier].writes.get(row)
+  }
+}
+
+pub spec fn is_clear(stranded: [Entry], later: [Entry], before: [Verdict], row: Row) -> Bool {
+  before.size < stranded.size and every at, other in later {
+    if clashes_on(stranded[before.size], other, row) {
+      is_restored(stranded, later, before, row, at)
+    }
+  }
+}
+
+// A recoverable transaction clashes with nothing on the new leader, short of such a retry.
+pub spec fn spares_later_work(
+  stranded: [Entry],
+  later: [Entry],
+  before: [Verdict],
+  verdict: Verdict,
+) -> Bool {
+  if verdict is :recoverable {
+    every row: Row { is_clear(stranded, later, before, row) }
+  } else {
+    true
+  }
+}
+
+// Whether the new leader's work clashes on this row, or it was written by an earlier transaction
+// that won't be replayed.
+pub spec fn is_disputed(stranded: [Entry], later: [Entry], before: [Verdict], row: Row) -> Bool {
+  entry = stranded.get(before.size) else return false
+  (any other in later { clashes_on(entry, other, row) }) or any earlier, verdict in before {
+    verdict is not :recoverable and stranded[earlier].writes.has(row)
+  }
+}
+
+// Nothing conflicts without a reused request or a disputed row.
+pub spec fn has_cause(
+  stranded: [Entry],
+  later: [Entry],
+  before: [Verdict],
+  verdict: Verdict,
+) -> Bool {
+  entry = stranded.get(before.size) else return false
+  verdict is not :conflicting(_)
+    or (any earlier in 0..before.size { same_request(entry, stranded[earlier]) })
+    or any row: Row {
+      touches(entry, row) and is_disputed(stranded, later, before, row)
+    }
+}
+
+// Whether each transaction in the chain depends on the one before it.
+pub spec fn is_chain(stranded: [Entry], chain: [Size]) -> Bool {
+  (every at in chain { at < stranded.size }) and every link in 1..chain.size {
+    chain[link - 1] < chain[link] and depends_on(stranded[chain[link]], stranded[chain[link - 1]])
+  }
+}
+
+// However long a chain of dependencies is, nothing on it after a conflict is recoverable.
+pub proof fn no_chain_recovers(stranded: [Entry], later: [Entry], chain: [Size]) {
+  require is_chain(stranded, chain), chain.size > 0
+  claim if classify(stranded, later)[chain[0]] is :conflicting(_) {
+    every at in chain { classify(stranded, later)[at] is not :recoverable }
+  }
+
+  verdicts = classify(stranded, later)
+  if verdicts[chain[0]] is :conflicting(_) {
+    chain_is_held_back(stranded, verdicts, chain, chain.size - 1)
+  }
+}
+
+proof fn chain_is_held_back(stranded: [Entry], verdicts: [Verdict], chain: [Size], last: Int) {
+  require is_chain(stranded, chain), 0 <= last < chain.size, verdicts.size == stranded.size
+  require every at, verdict in verdicts { spreads_conflicts(stranded, verdicts[..at], verdict) }
+  require is_held_back(verdicts[chain[0]])
+  claim every link in 0..=last { is_held_back(verdicts[chain[link]]) }
+
+  if last > 0 { chain_is_held_back(stranded, verdicts, chain, last - 1) }
+}
