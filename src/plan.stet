@@ -112,9 +112,24 @@ fn item_for(entry: Entry, verdict: Verdict, later: [Entry]) -> Item {
   }
 }
 
+spec fn reports(item: Item, entry: Entry, verdict: Verdict) -> Bool {
+  item.position == entry.position
+    and (item.verdict is :repeated) == (verdict is :repeated(_, _))
+    and (item.verdict is :recoverable) == (verdict is :recoverable)
+}
+
 fn items_for(fork: Fork) -> List<Item> {
+  claim result.size == fork.stranded.size
+  claim every at, verdict in classify(fork.stranded, fork.later) {
+    reports(result[at], fork.stranded[at], verdict)
+  }
+
   var items = List<Item>()
-  for at, verdict in classify(fork.stranded, fork.later) {
+  verdicts = classify(fork.stranded, fork.later)
+  for at, verdict in verdicts {
+    invariant items.size == at
+    invariant every done, item in items { reports(item, fork.stranded[done], verdicts[done]) }
+
     items.push(item_for(fork.stranded[at], verdict, fork.later))
   }
 
@@ -143,6 +158,18 @@ fn explain_no_fork(compared_back_to: Position?) -> Text {
 }
 
 pub fn make_plan(take search: Search, old_server: Str, new_server: Str) -> Plan {
+  claim result.old_leader.last_position_examined == (old search).old_log.newest()
+  claim result.new_leader.last_position_examined == (old search).new_log.newest()
+  claim result.compared_back_to == (old search).compared_back_to
+  claim result.last_shared_entry?.position == (old search).shared
+  claim (result.stranded is none) == ((old search).shared is none)
+
+  // Each position from the shared entry to the end of the old log is listed exactly once.
+  claim if result.stranded is some(items) and (old search).shared is some(shared) {
+    result.old_leader.last_position_examined == shared + items.size
+      and every at, item in items { item.position == shared + 1 + at }
+  }
+
   var plan = Plan {
     summary: explain_no_fork(search.compared_back_to),
     old_leader: Examined { server: old_server, last_position_examined: search.old_log.newest() },
