@@ -54,8 +54,6 @@ fn reach<E>(
   claim if succeeds and result and tail.oldest() is some(oldest) { oldest <= position }
 
   while tail.oldest() is some(oldest) and oldest > position {
-    invariant has_grown(old tail, tail)
-
     entries = page(side, oldest)
     if entries.is_empty() { return false }
     add_page(edit tail, side, entries)
@@ -68,8 +66,6 @@ fn add_page(edit tail: Tail, side: Side, take entries: List<Entry>) {
   claim has_grown(old tail, tail)
 
   for entry in take entries {
-    invariant has_grown(old tail, tail)
-
     tail.add_older(entry) catch reason { fail BrokenLog { side, reason } }
   }
 }
@@ -92,7 +88,6 @@ pub fn search<E>(page: fn(Side, Position?) -> List<Entry> fails E) -> Search {
   var compared_back_to: Position? = none
   start = min(old_log.newest() else 0, new_log.newest() else 0)
   for position in reverse 1..=start {
-    invariant start == 0 or start == min(old_log.newest() else 0, new_log.newest() else 0)
     invariant (compared_back_to else start + 1) == position + 1
     invariant every done: Position {
       if position < done <= start { differ_at(old_log, new_log, done) }

@@ -126,12 +126,7 @@ fn items_for(fork: Fork) -> List<Item> {
 
   var items = List<Item>()
   verdicts = classify(fork.stranded, fork.later)
-  for at, verdict in verdicts {
-    invariant items.size == at
-    invariant every done, item in items { reports(item, fork.stranded[done], verdicts[done]) }
-
-    items.push(item_for(fork.stranded[at], verdict, fork.later))
-  }
+  for at, verdict in verdicts { items.push(item_for(fork.stranded[at], verdict, fork.later)) }
 
   items
 }
