@@ -10,6 +10,17 @@
 1. Every stranded transaction is in the plan exactly once, with one verdict for the whole of it.
 2. A transaction that depends on a conflicting one, however indirectly, is never called recoverable.
 3. Nobody's request is carried out twice: one that was retried is never called recoverable. And none is written off as repeated unless the new leader has it.
-4. Replaying the recoverable transactions never overwrites or ignores what customers have done on the new leader.
+4. Replaying the recoverable transactions never overwrites or ignores what customers have done on the new leader. Once a retry has left a row just as its original did, only the work after that retry counts.
 5. Matching position numbers alone never prove shared history. Without a shared entry, nothing is classified.
 6. The plan states the last position that it examined on each server, and skips nothing between there and the shared entry.
+
+## Other rules
+- `--old` and `--new` are taken at their word. If they're swapped, the new leader's work is listed as stranded.
+- Retries are looked for only after the shared entry. If the new leader has a request twice, the first is the retry.
+- A transaction without a request is never repeated, even if the new leader has the same writes.
+- If the first transaction after the failover is the same on both servers, hash and all, it counts as shared.
+- The shared entry itself has to be in both logs. One that was trimmed just after it shares nothing.
+- The same hash at the same position, for different transactions, ends the run with exit code 3. So does an unknown field in a page.
+- Row contents are compared as JSON values, and the plan spells them one way: members are sorted, and 1.50 is 1.5.
+- A call that fails or is turned away for now is made up to four times, and each try may take a minute.
+- A run that ends without a plan leaves an earlier `--out` file as it was.
