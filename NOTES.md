@@ -11,7 +11,7 @@
 2. A transaction that depends on a conflicting one, however indirectly, is never called recoverable.
 3. Nobody's request is carried out twice: one that was retried is never called recoverable. And none is written off as repeated unless the new leader has it.
 4. Replaying the recoverable transactions never overwrites or ignores what customers have done on the new leader. Once a retry has left a row just as its original did, only the work after that retry counts.
-5. Matching position numbers alone never prove shared history. Without a shared entry, nothing is classified.
+5. Matching position numbers alone never prove shared history. An entry isn't shared if anything that was read shows a difference before it. Without a shared entry, nothing is classified.
 6. The plan states the last position that it examined on each server, and skips nothing between there and the shared entry.
 
 ## Other rules

@@ -30,8 +30,23 @@ pub type Search {
   }
   claim @shared is none or @shared == @compared_back_to
 
+  // Nothing that was read from both servers shows a difference before the shared entry.
+  claim if @shared is some(position) { agree_up_to(@old_log, @new_log, position) }
+
 spec fn agree_at(old_log: Tail, new_log: Tail, position: Position) -> Bool {
   old_log.at(position) is some(a) and new_log.at(position) is some(b) and a == b
+}
+
+spec fn both_have(old_log: Tail, new_log: Tail, position: Position) -> Bool {
+  old_log.at(position) is not none and new_log.at(position) is not none
+}
+
+spec fn agree_up_to(old_log: Tail, new_log: Tail, last: Position) -> Bool {
+  every position: Position {
+    if position <= last and both_have(old_log, new_log, position) {
+      agree_at(old_log, new_log, position)
+    }
+  }
 }
 
 spec fn differ_at(old_log: Tail, new_log: Tail, position: Position) -> Bool {
@@ -76,6 +91,19 @@ fn is_shared(old_entry: Entry, new_entry: Entry) -> Bool {
   true
 }
 
+// A shared hash says that all the entries before it are alike too. A hash that doesn't cover them
+// would hide stranded work, so this checks those that have been read from both servers.
+fn check_history(old_log: Tail, new_log: Tail, shared: Position) {
+  proved require both_have(old_log, new_log, shared)
+  claim succeeds == agree_up_to(old_log, new_log, shared)
+
+  for position in reverse 1..=shared {
+    old_entry = old_log.at(position) else return
+    new_entry = new_log.at(position) else return
+    if old_entry != new_entry { fail Contradiction { position } }
+  }
+}
+
 // `page` returns a server's entries from just before a position, or from the end of its log if that
 // is none. They come newest first, and there are none if the server has nothing older.
 pub fn search<E>(page: fn(Side, Position?) -> List<Entry> fails E) -> Search {
@@ -100,6 +128,7 @@ pub fn search<E>(page: fn(Side, Position?) -> List<Entry> fails E) -> Search {
     old_entry = old_log.at(position) else panic("the old log reaches this position")
     new_entry = new_log.at(position) else panic("the new log reaches this position")
     if is_shared(old_entry, new_entry) {
+      check_history(old_log, new_log, position)
       return Search { old_log, new_log, compared_back_to, shared: position }
     }
   }

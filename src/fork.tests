@@ -1,4 +1,4 @@
-import ./samples { log_of, page_of, search_logs }
+import ./samples { log_of, page_of, search_logs, with_weak_hashes }
 
 fn shared_by(old_log: [Str], new_log: [Str]) -> Position? {
   search_logs(log_of(old_log), log_of(new_log), each(1, 2, 100)).shared
@@ -28,6 +28,13 @@ test "the same hash for different transactions is refused" {
   var new_log = copy old_log
   new_log[1].writes["b"] = "2"
   expect search_logs(old_log, new_log) fails Contradiction { position: 2 }
+}
+
+test "a difference that was read before the shared entry is refused" {
+  last = each("", "#pay c=1")
+  old_log = with_weak_hashes(log_of(["a=1", "b=1", "z=1", last]))
+  new_log = with_weak_hashes(log_of(["a=1", each("b=2", "a b=1", "#pay b=1"), "z=1", last, "d=1"]))
+  expect search_logs(old_log, new_log, each(4, 100)) fails Contradiction { position: 2 }
 }
 
 test "an empty log shares nothing" {

@@ -5,21 +5,27 @@ import server/scenarios {
   run_command, set_peer, set_peer_behavior, write_file,
 }
 import ./log { Entry }
-import ./samples { log_of, page_of }
+import ./samples { log_of, page_of, with_weak_hashes }
 
 with scenarios
 
 // ## The fake servers
 
 // A busy server commits another transaction after each page that it sends.
-shared type Databases { transactions: Map<Text, List<Text>>, is_busy: Bool = false }
+shared type Databases {
+  transactions: Map<Text, List<Text>>,
+  is_busy: Bool = false,
+  has_weak_hashes: Bool = false,
+}
 
 Databases is Peers {
   fn respond(edit self, request: PeerRequest) -> FakeResponse {
     expect request.route == ["GET", "log"]  // Neither database is ever changed.
     limit = request.query.get("limit")?.to_int() else return FakeResponse { status: 400 }
     before = request.query.get("before")?.to_int()
-    entries = page_of(log_of(@transactions[request.peer].map(words => words[..])), before, limit)
+    var whole = log_of(@transactions[request.peer].map(words => words[..]))
+    if @has_weak_hashes { whole = with_weak_hashes(whole) }
+    entries = page_of(whole, before, limit)
     if @is_busy { @transactions[request.peer].push("cart=1") }
 
     list = entries.map(entry => entry_json(entry))
@@ -50,6 +56,8 @@ fn Databases.set(edit self, name: Str, take transactions: List<Text>) {
 }
 
 fn Databases.start_work(edit self) { @is_busy = true }
+
+fn Databases.weaken_hashes(edit self) { @has_weak_hashes = true }
 
 with Peers = Databases {
   transactions: Map.of_pairs([
@@ -165,6 +173,15 @@ test "a hash that's only the position proves nothing" {
     }
 
     expect is_refused(compare(), 3, "the same hash for different transactions at position 1")
+  })
+}
+
+test "a heartbeat that both servers have doesn't hide the difference before it" {
+  with_tool(() => {
+    Peers.weaken_hashes()
+    Peers.set("db-1", ["z=1", "a=1", ""])
+    Peers.set("db-2", ["z=1", "a=2", ""])
+    expect is_refused(compare(), 3, "the same hash for different transactions at position 2")
   })
 }
 

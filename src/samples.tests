@@ -36,6 +36,16 @@ pub fn log_of(transactions: [Str]) -> List<Entry> {
   entries
 }
 
+// Returns the same log from a server whose hashes are only the position.
+pub fn with_weak_hashes(take entries: List<Entry>) -> List<Entry> {
+  for edit entry in entries {
+    entry.hash = "{entry.position}"
+    if entry.position > 1 { entry.parent = "{entry.position - 1}" }
+  }
+
+  entries
+}
+
 // Returns up to `size` entries from just before a position, newest first, as a server does.
 pub fn page_of(entries: [Entry], before: Int?, size: Int) -> List<Entry> {
   entries
