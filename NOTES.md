@@ -20,7 +20,8 @@
 - A transaction without a request is never repeated, even if the new leader has the same writes.
 - If the first transaction after the failover is the same on both servers, hash and all, it counts as shared.
 - The shared entry itself has to be in both logs. One that was trimmed just after it shares nothing.
-- The same hash at the same position, for different transactions, ends the run with exit code 3. So does an unknown field in a page.
+- The same hash at the same position, for different transactions, ends the run with exit code 3, even before the shared entry. So does an unknown field in a page.
+- If the shared entry is a heartbeat, with no request, reads or writes, both logs are read and compared back to the last entry that isn't one, or until one of them ends. Otherwise no page is asked for once the shared entry is found.
 - Row contents are compared as JSON values, and the plan spells them one way: members are sorted, and 1.50 is 1.5.
 - A call that fails or is turned away for now is made up to four times, and each try may take a minute.
 - A run that ends without a plan leaves an earlier `--out` file as it was.

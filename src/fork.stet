@@ -91,6 +91,24 @@ fn is_shared(old_entry: Entry, new_entry: Entry) -> Bool {
   true
 }
 
+// Heartbeats are alike on any two servers, so a weak hash is all that would make one look shared.
+// This reads both logs back to the last entry that did something, for `check_history` to compare.
+fn read_past_heartbeats<E>(
+  edit old_log: Tail,
+  edit new_log: Tail,
+  shared: Position,
+  page: fn(Side, Position?) -> List<Entry> fails E,
+) {
+  claim has_grown(old old_log, old_log) and has_grown(old new_log, new_log)
+
+  for position in reverse 1..shared {
+    child = old_log.at(position + 1) else panic("the old log reaches this position")
+    if not child.is_heartbeat() { return }
+    if not reach(edit old_log, :old_leader, position, page) { return }
+    if not reach(edit new_log, :new_leader, position, page) { return }
+  }
+}
+
 // A shared hash says that all the entries before it are alike too. A hash that doesn't cover them
 // would hide stranded work, so this checks those that have been read from both servers.
 fn check_history(old_log: Tail, new_log: Tail, shared: Position) {
@@ -128,6 +146,7 @@ pub fn search<E>(page: fn(Side, Position?) -> List<Entry> fails E) -> Search {
     old_entry = old_log.at(position) else panic("the old log reaches this position")
     new_entry = new_log.at(position) else panic("the new log reaches this position")
     if is_shared(old_entry, new_entry) {
+      read_past_heartbeats(edit old_log, edit new_log, position, page)
       check_history(old_log, new_log, position)
       return Search { old_log, new_log, compared_back_to, shared: position }
     }

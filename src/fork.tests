@@ -37,6 +37,27 @@ test "a difference that was read before the shared entry is refused" {
   expect search_logs(old_log, new_log, each(4, 100)) fails Contradiction { position: 2 }
 }
 
+test "heartbeats don't hide the difference before them, wherever a page ends" {
+  old_log = with_weak_hashes(log_of(["a=1", "b=1", "", "", ""]))
+  new_log = with_weak_hashes(log_of(["a=1", each("b=2", ""), "", "", ""]))
+  expect search_logs(old_log, new_log, each(1..=5)) fails Contradiction { position: 2 }
+  expect search_logs(new_log, old_log, 1) fails Contradiction { position: 2 }
+}
+
+test "heartbeats are read back to the last entry that did something, and no further" {
+  entries = log_of(["a=1", each("b", "b=1", "#pay"), "", ""])
+  search = search_logs(entries, entries, 1)
+  expect search.shared == 4 and search.old_log.oldest() == 2 and search.new_log.oldest() == 2
+}
+
+test "a heartbeat is shared even if a log has nothing else" {
+  expect shared_by(["", "", "a=1"], ["", ""]) == 2
+
+  entries = log_of(["a=1", "", ""])
+  expect search_logs(entries[1..], entries, 1).shared == 3
+  expect search_logs(entries, entries[1..], 1).shared == 3
+}
+
 test "an empty log shares nothing" {
   expect shared_by([], ["a=1"]) is none and shared_by(["a=1"], []) is none
 }

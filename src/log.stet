@@ -18,6 +18,11 @@ pub data Entry {
   writes: Map<Row, Value>,
 }
 
+// Whether only its position and hashes tell this entry from any other heartbeat.
+pub fn Entry.is_heartbeat(self) -> Bool {
+  @request is none and @reads.is_empty() and @writes.is_empty()
+}
+
 // An entry that can't be the one just before the oldest that has been read.
 pub type Break = wrong_position(expected: Int, found: Position) | wrong_hash(position: Position)
 

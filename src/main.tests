@@ -181,7 +181,8 @@ test "a heartbeat that both servers have doesn't hide the difference before it" 
     Peers.weaken_hashes()
     Peers.set("db-1", ["z=1", "a=1", ""])
     Peers.set("db-2", ["z=1", "a=2", ""])
-    expect is_refused(compare(), 3, "the same hash for different transactions at position 2")
+    run = compare(each("", "--page-size 1"))
+    expect is_refused(run, 3, "the same hash for different transactions at position 2")
   })
 }
 
