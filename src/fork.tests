@@ -68,6 +68,20 @@ test "a log that was trimmed past the fork shares nothing" {
   search = search_logs(old_log, new_log[1..])
   expect search.shared is none and search.compared_back_to == 2
   expect search_logs(old_log, new_log[3..]).compared_back_to is none
+
+  trimmed_old = search_logs(old_log[1..], new_log)
+  expect trimmed_old.shared is none and trimmed_old.compared_back_to == 2
+}
+
+test "an entry that reaches both servers between their first pages isn't stranded" {
+  entries = log_of(["a=1", "b=1"])
+  var committed = 0
+  found = search((_, before) => {
+    committed = min(committed + 1, 2)
+    page_of(entries[..committed], before, 10)
+  })
+
+  expect found.into_fork()?.stranded == []
 }
 
 test "a server that sends the same page again is refused" {
@@ -102,5 +116,28 @@ test "the search agrees with a forward comparison" (
   if search.into_fork() is some(fork) {
     expect fork.stranded == log_of(old_words)[common..]
       and fork.later == log_of(new_words)[common..]
+  }
+}
+
+test "the shared entry is found if both trimmed logs still have it, however short the pages are" (
+  common: Small,
+  old_end: List<Bool>,
+  new_end: List<Bool>,
+  page_sizes: [Small; 3],
+) {
+  start = ["a=1", "", "b=1", ""].first_items(common)
+  old_log = log_of(start + ["old=1"] + old_end.map(flag => if flag { "a=1" } else { "" }))
+  new_log = log_of(start + new_end.map(flag => if flag { "a=1" } else { "" }))
+  for old_trim in 0..=common {
+    for new_trim in 0..=common {
+      var calls = 0
+      found = search((side, before) => {
+        calls += 1
+        kept = if side is :old_leader { old_log[old_trim..] } else { new_log[new_trim..] }
+        page_of(kept, before, page_sizes[calls % 3])
+      })
+
+      expect found.shared == if max(old_trim, new_trim) < common { some(common) } else { none }
+    }
   }
 }

@@ -55,6 +55,17 @@ pub fn Tail.at(self, position: Position) -> read Entry? {
   @entries.get(newest - position)
 }
 
+// The claims about a search use these lookups as its code does, so they have claims of their own.
+pub proof fn lookups_are_right(tail: Tail, position: Position) {
+  claim every entry in tail.entries { identical(tail.at(entry.position), some(entry)) }
+  claim if tail.at(position) is some(entry) { entry.position == position }
+  claim if tail.newest() is some(newest) and tail.oldest() is some(oldest) {
+    (tail.at(position) is not none) == (oldest <= position <= newest)
+  } else {
+    tail.entries.is_empty()
+  }
+}
+
 pub fn Tail.add_older(edit self, take entry: Entry) {
   claim if succeeds { identical(@entries, old @entries + [old entry]) }
 
