@@ -38,17 +38,10 @@ type Review {
 // Returns what stops the next stranded transaction from reading this row, or from writing it.
 fn Review.conflict_on(self, row: Str, is_written: Bool) -> Conflict? {
   claim if @is_held_back(row) { result is not none }
-  claim if result is not none
-      and @stranded.get(@verdicts.size) is some(entry)
+  claim if @stranded.get(@verdicts.size) is some(entry)
       and rules.touches(entry, row)
       and entry.writes.has(row) == is_written {
-    rules.is_disputed(@stranded, @later.entries, @verdicts, row)
-  }
-
-  claim if result is none
-      and @stranded.get(@verdicts.size) is some(entry)
-      and entry.writes.has(row) == is_written {
-    rules.is_clear(@stranded, @later.entries, @verdicts, row)
+    (result is none) == rules.is_clear(@stranded, @later.entries, @verdicts, row)
   }
 
   source = @last_writers.get(row) else return clash(@later, 0, row, is_written)

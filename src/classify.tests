@@ -60,6 +60,19 @@ test "work that was built on a retry with another result conflicts" {
     == :conflicting([:retried_differently("a", 1)])
 }
 
+test "only the retry of the row's last writer can restore it" {
+  stranded = ["#pay a=1", "#tip a=2", "a b=1"]
+  expect verdicts(stranded, [each("#tip a=3", "#tip z=1"), "#pay a=1"])[2]
+    == :conflicting([:retried_differently("a", 2)])
+  expect verdicts(stranded, ["#tip a=2", "#pay a=1"])[2] == :conflicting([:written_since("a", 2)])
+  expect verdicts(stranded, ["#pay a=1", "#tip a=2"])[2] == :recoverable
+}
+
+test "the first use of a request on the new leader is its retry" {
+  expect verdicts(["#pay a=1", "a b=1"], ["#pay a=2", "#pay a=1"])
+    == [:repeated(0, false), :conflicting([:retried_differently("a", 1)])]
+}
+
 test "a row that changed after the retry conflicts, even if it changed back" {
   expect verdicts(["#pay a=1", "a=2"], ["#pay a=1", "a=3", "a=1"])[1]
     == :conflicting([:written_since("a", 3)])

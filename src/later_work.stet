@@ -11,6 +11,9 @@ pub type LaterWork {
   claim lists_last_writes(@last_writes, @entries)
   claim lists_last_reads(@last_reads, @entries)
   claim lists_requests(@requests, @entries)
+  claim every at, entry in @entries {
+    if entry.request is some(request) { @requests.get(request) is some(first) and first <= at }
+  }
 
 pub spec fn lists_last_writes(index: Map<Row, Size>, entries: [Entry]) -> Bool {
   (every row, at in index { at < entries.size and entries[at].writes.has(row) })

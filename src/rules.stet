@@ -34,17 +34,18 @@ pub spec fn is_held_back(verdict: Verdict) -> Bool {
   verdict is :conflicting(_) | :repeated(_, true)
 }
 
-// What depends on a transaction that's held back is held back too.
+// What depends on a transaction that's held back is held back too, and no other repeated one is.
 pub spec fn spreads_conflicts(stranded: [Entry], before: [Verdict], verdict: Verdict) -> Bool {
-  before.size < stranded.size and every earlier, its_verdict in before {
-    if is_held_back(its_verdict) and depends_on(stranded[before.size], stranded[earlier]) {
-      is_held_back(verdict)
-    }
+  entry = stranded.get(before.size) else return false
+  rests_on_conflict = any earlier, its_verdict in before {
+    is_held_back(its_verdict) and depends_on(entry, stranded[earlier])
   }
+
+  if rests_on_conflict { is_held_back(verdict) } else { verdict is not :repeated(_, true) }
 }
 
 // A request is repeated if the new leader has it, unless it's the old leader's second use of that
-// request, which conflicts.
+// request, which conflicts. The retry is the new leader's first use.
 pub spec fn recognizes_retries(
   stranded: [Entry],
   later: [Entry],
@@ -55,8 +56,10 @@ pub spec fn recognizes_retries(
   is_reused = any earlier in 0..before.size { same_request(entry, stranded[earlier]) }
   is_retried = any other in later { same_request(entry, other) }
   match verdict {
-    :repeated(retry, _) =>
-      not is_reused and retry < later.size and same_request(entry, later[retry])
+    :repeated(retry, _) => not is_reused
+      and retry < later.size
+      and same_request(entry, later[retry])
+      and every other in later[..retry] { not same_request(entry, other) }
     :recoverable => not is_reused and not is_retried
     :conflicting(_) => is_reused or not is_retried
   }
@@ -68,55 +71,59 @@ pub spec fn clashes_on(entry: Entry, other: Entry, row: Row) -> Bool {
     or (entry.writes.has(row) and other.reads.has(row))
 }
 
-// Whether a retry of an earlier stranded transaction, at or after later[at], wrote the same
-// contents to this row as its original did.
-pub spec fn is_restored(
-  stranded: [Entry],
-  later: [Entry],
-  before: [Verdict],
-  row: Row,
-  at: Int,
-) -> Bool {
-  before.size <= stranded.size and any earlier, verdict in before {
-    verdict is :repeated(retry, _)
-      and at <= retry < later.size
-      and stranded[earlier].writes.has(row)
-      and later[retry].writes.get(row) == stranded[earlier].writes.get(row)
+// Returns the last of the first stranded transactions that wrote this row and won't be replayed.
+// Those after it are replayed on top of whatever the new leader has in its place.
+pub spec fn last_unreplayed_writer(stranded: [Entry], before: [Verdict], row: Row) -> Int? {
+  claim if result is some(writer) { is_unreplayed_writer(stranded, before, row, writer) }
+  claim every at in 0..before.size {
+    if is_unreplayed_writer(stranded, before, row, at) { result is some(writer) and at <= writer }
+  }
+
+  if before.is_empty() { return none }
+  last = before.size - 1
+  if is_unreplayed_writer(stranded, before, row, last) { return last }
+  last_unreplayed_writer(stranded, before[..last], row)
+}
+
+pub spec fn is_unreplayed_writer(stranded: [Entry], before: [Verdict], row: Row, at: Int) -> Bool {
+  0 <= at < min(before.size, stranded.size)
+    and before[at] is not :recoverable
+    and stranded[at].writes.has(row)
+}
+
+// Whether nothing that the new leader did from later[start] on clashes with `entry` on this row.
+pub spec fn is_quiet_from(later: [Entry], start: Int, entry: Entry, row: Row) -> Bool {
+  every at, other in later {
+    if at >= start { not clashes_on(entry, other, row) }
   }
 }
 
+// Whether the transaction can be replayed, as far as this row goes. If it builds on a write that
+// won't be replayed, that write's own retry has to have left the same contents.
 pub spec fn is_clear(stranded: [Entry], later: [Entry], before: [Verdict], row: Row) -> Bool {
-  before.size < stranded.size and every at, other in later {
-    if clashes_on(stranded[before.size], other, row) {
-      is_restored(stranded, later, before, row, at)
-    }
-  }
+  entry = stranded.get(before.size) else return false
+  writer =
+    last_unreplayed_writer(stranded, before, row) else return is_quiet_from(later, 0, entry, row)
+  before[writer] is :repeated(retry, false)
+    and retry < later.size
+    and later[retry].writes.get(row) == stranded[writer].writes.get(row)
+    and is_quiet_from(later, retry + 1, entry, row)
 }
 
-// A recoverable transaction clashes with nothing on the new leader, short of such a retry.
+// Each row of a recoverable transaction is clear.
 pub spec fn spares_later_work(
   stranded: [Entry],
   later: [Entry],
   before: [Verdict],
   verdict: Verdict,
 ) -> Bool {
-  if verdict is :recoverable {
-    every row: Row { is_clear(stranded, later, before, row) }
-  } else {
-    true
-  }
-}
-
-// Whether the new leader's work clashes on this row, or it was written by an earlier transaction
-// that won't be replayed.
-pub spec fn is_disputed(stranded: [Entry], later: [Entry], before: [Verdict], row: Row) -> Bool {
   entry = stranded.get(before.size) else return false
-  (any other in later { clashes_on(entry, other, row) }) or any earlier, verdict in before {
-    verdict is not :recoverable and stranded[earlier].writes.has(row)
+  verdict is not :recoverable or every row: Row {
+    if touches(entry, row) { is_clear(stranded, later, before, row) }
   }
 }
 
-// Nothing conflicts without a reused request or a disputed row.
+// Nothing conflicts without a reused request or a row that isn't clear.
 pub spec fn has_cause(
   stranded: [Entry],
   later: [Entry],
@@ -127,7 +134,7 @@ pub spec fn has_cause(
   verdict is not :conflicting(_)
     or (any earlier in 0..before.size { same_request(entry, stranded[earlier]) })
     or any row: Row {
-      touches(entry, row) and is_disputed(stranded, later, before, row)
+      touches(entry, row) and not is_clear(stranded, later, before, row)
     }
 }
 
