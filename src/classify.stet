@@ -44,6 +44,13 @@ fn Review.conflict_on(self, row: Str, is_written: Bool) -> Conflict? {
     (result is none) == rules.is_clear(@stranded, @later.entries, @verdicts, row)
   }
 
+  claim if result is some(conflict) { rules.row_of(conflict) == row }
+  claim if result is some(conflict)
+      and @stranded.get(@verdicts.size) is some(entry)
+      and entry.writes.has(row) == is_written {
+    rules.is_true(@stranded, @later.entries, @verdicts, conflict)
+  }
+
   source = @last_writers.get(row) else return clash(@later, 0, row, is_written)
   writer = @stranded[source]
   match @verdicts[source] {
@@ -73,13 +80,33 @@ fn clash(later: LaterWork, start: Int, row: Str, is_written: Bool) -> Conflict? 
   none
 }
 
+spec fn Review.is_conflict_of(self, entry: Entry, conflict: Conflict) -> Bool {
+  rules.row_of(conflict) is some(row)
+    and rules.touches(entry, row)
+    and @conflict_on(row, entry.writes.has(row)) == conflict
+}
+
 fn Review.conflicts(self, entry: Entry) -> List<Conflict> {
   claim result.is_empty() == every row: Row {
     if rules.touches(entry, row) { @conflict_on(row, entry.writes.has(row)) is none }
   }
 
+  claim every conflict in result { @is_conflict_of(entry, conflict) }
+  claim every row: Row {
+    if rules.touches(entry, row) and @conflict_on(row, entry.writes.has(row)) is some(conflict) {
+      result.has(conflict)
+    }
+  }
+
   var conflicts = List<Conflict>()
   for row, _ in entry.writes {
+    invariant every conflict in conflicts { @is_conflict_of(entry, conflict) }
+    invariant every done, _ in entry.writes {
+      if not _rest.has(done) and @conflict_on(done, true) is some(conflict) {
+        conflicts.has(conflict)
+      }
+    }
+
     invariant conflicts.is_empty()
       == every done, _ in entry.writes { _rest.has(done) or @conflict_on(done, true) is none }
 
@@ -87,6 +114,14 @@ fn Review.conflicts(self, entry: Entry) -> List<Conflict> {
   }
 
   for row in entry.reads {
+    invariant every conflict in conflicts { @is_conflict_of(entry, conflict) }
+    invariant every done: Row {
+      if (entry.writes.has(done) or (entry.reads.has(done) and not _rest.has(done)))
+          and @conflict_on(done, entry.writes.has(done)) is some(conflict) {
+        conflicts.has(conflict)
+      }
+    }
+
     invariant conflicts.is_empty() == every done: Row {
       if entry.writes.has(done) or (entry.reads.has(done) and not _rest.has(done)) {
         @conflict_on(done, entry.writes.has(done)) is none

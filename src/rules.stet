@@ -2,7 +2,7 @@
 //
 // In each rule, `before` has the verdicts of the first stranded transactions, and the one that's
 // being judged is the next.
-import ./classify { Verdict, classify }
+import ./classify { Conflict, Verdict, classify }
 import ./log { Entry, Row }
 
 pub spec fn all_hold(
@@ -15,6 +15,7 @@ pub spec fn all_hold(
     and recognizes_retries(stranded, later, before, verdict)
     and spares_later_work(stranded, later, before, verdict)
     and has_cause(stranded, later, before, verdict)
+    and explains_conflict(stranded, later, before, verdict)
 }
 
 pub spec fn touches(entry: Entry, row: Row) -> Bool {
@@ -136,6 +137,64 @@ pub spec fn has_cause(
     or any row: Row {
       touches(entry, row) and not is_clear(stranded, later, before, row)
     }
+}
+
+// Whether the transaction that this conflict names did what it says.
+pub spec fn is_true(
+  stranded: [Entry],
+  later: [Entry],
+  before: [Verdict],
+  conflict: Conflict,
+) -> Bool {
+  entry = stranded.get(before.size) else return false
+  match conflict {
+    :written_since(row, position) => any other in later {
+      other.position == position and other.writes.has(row)
+    }
+    :read_since(row, position) => entry.writes.has(row)
+      and any other in later { other.position == position and other.reads.has(row) }
+    :depends_on_conflict(row, position) => any earlier, verdict in before {
+      stranded[earlier].position == position
+        and stranded[earlier].writes.has(row)
+        and is_held_back(verdict)
+    }
+    :retried_differently(row, position) => any earlier, verdict in before {
+      stranded[earlier].position == position
+        and stranded[earlier].writes.has(row)
+        and verdict is :repeated(retry, _)
+        and retry < later.size
+        and later[retry].writes.get(row) != stranded[earlier].writes.get(row)
+    }
+    :request_reused(position) => any earlier in 0..before.size {
+      stranded[earlier].position == position and same_request(entry, stranded[earlier])
+    }
+  }
+}
+
+pub spec fn row_of(conflict: Conflict) -> Row? {
+  match conflict {
+    :written_since(row, _)
+      | :read_since(row, _)
+      | :depends_on_conflict(row, _)
+      | :retried_differently(row, _) => row
+    :request_reused(_) => none
+  }
+}
+
+// Each cause is true. Unless the request is reused, they name just the rows that aren't clear.
+pub spec fn explains_conflict(
+  stranded: [Entry],
+  later: [Entry],
+  before: [Verdict],
+  verdict: Verdict,
+) -> Bool {
+  entry = stranded.get(before.size) else return false
+  :conflicting(conflicts) = verdict else return true
+  (every conflict in conflicts { is_true(stranded, later, before, conflict) })
+    and (conflicts is [:request_reused(_)] or every row: Row {
+      (any conflict in conflicts { row_of(conflict) == row })
+        == (touches(entry, row) and not is_clear(stranded, later, before, row))
+    })
 }
 
 // Whether each transaction in the chain depends on the one before it.
