@@ -349,6 +349,7 @@ pub fn Search.into_fork(take self) -> Fork? {
   claim (result is none) == (old @shared is none)
   claim if result is some(fork) {
     old @shared == fork.shared.position
+      and identical((old @old_log).at(fork.shared.position), some(fork.shared))
       and is_rest_of(old @old_log, fork.shared.position, fork.stranded)
       and is_rest_of(old @new_log, fork.shared.position, fork.later)
   }

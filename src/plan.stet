@@ -3,6 +3,7 @@ import json { Json, RawJson }
 import ./classify { Conflict, Verdict, classify }
 import ./fork { Fork, Search }
 import ./log { Entry, Position, Row }
+import ./plan_rules
 
 // Without a shared entry, `stranded` is null and not empty, so that nobody reads "nothing was
 // lost".
@@ -70,6 +71,8 @@ fn reason_for(conflict: Conflict) -> Reason {
 
 // Returns the rows that only one of the two wrote, or that they left with different contents.
 fn differing_rows(original: Entry, retry: Entry) -> List<Row> {
+  claim plan_rules.are_differences(result, original, retry)
+
   original.writes.keys().filter(row => retry.writes.get(row) != original.writes.get(row))
     + retry.writes.keys().filter(row => not original.writes.has(row))
 }
@@ -91,6 +94,8 @@ fn retry_for(entry: Entry, verdict: Verdict, later: [Entry]) -> Retry? {
 }
 
 fn raw_writes(entry: Entry) -> Map<Row, RawJson> {
+  claim plan_rules.shows_writes(result, entry)
+
   var writes = Map<Row, RawJson>()
   for row, value in entry.writes {
     writes[row] = RawJson.read_json(value) else panic("a row's contents are JSON")
@@ -100,6 +105,9 @@ fn raw_writes(entry: Entry) -> Map<Row, RawJson> {
 }
 
 fn item_for(entry: Entry, verdict: Verdict, later: [Entry]) -> Item {
+  claim plan_rules.shows_entry(result, entry)
+  claim plan_rules.shows_verdict(result, entry, verdict, later)
+
   Item {
     position: entry.position,
     verdict: class_of(verdict),
@@ -112,17 +120,8 @@ fn item_for(entry: Entry, verdict: Verdict, later: [Entry]) -> Item {
   }
 }
 
-spec fn reports(item: Item, entry: Entry, verdict: Verdict) -> Bool {
-  item.position == entry.position
-    and (item.verdict is :repeated) == (verdict is :repeated(_, _))
-    and (item.verdict is :recoverable) == (verdict is :recoverable)
-}
-
 fn items_for(fork: Fork) -> List<Item> {
-  claim result.size == fork.stranded.size
-  claim every at, verdict in classify(fork.stranded, fork.later) {
-    reports(result[at], fork.stranded[at], verdict)
-  }
+  claim plan_rules.shows_all(result, fork, classify(fork.stranded, fork.later))
 
   var items = List<Item>()
   verdicts = classify(fork.stranded, fork.later)
@@ -155,6 +154,11 @@ fn explain_no_fork(compared_back_to: Position?) -> Text {
 pub fn make_plan(take search: Search, old_server: Str, new_server: Str) -> Plan {
   claim result.old_leader.last_position_examined == (old search).old_log.newest()
   claim result.new_leader.last_position_examined == (old search).new_log.newest()
+  claim result.old_leader.server == old_server and result.new_leader.server == new_server
+  claim if result.last_shared_entry is some(shared) {
+    (old search).old_log.at(shared.position)?.hash == shared.hash
+  }
+
   claim result.compared_back_to == (old search).compared_back_to
   claim result.last_shared_entry?.position == (old search).shared
   claim (result.stranded is none) == ((old search).shared is none)
@@ -163,6 +167,12 @@ pub fn make_plan(take search: Search, old_server: Str, new_server: Str) -> Plan 
   claim if result.stranded is some(items) and (old search).shared is some(shared) {
     result.old_leader.last_position_examined == shared + items.size
       and every at, item in items { item.position == shared + 1 + at }
+  }
+
+  // Each item is the old leader's own transaction, with the verdict that `classify` gives it.
+  claim if (old search).into_fork() returns some(fork) {
+    result.stranded is some(items)
+      and plan_rules.shows_all(items, fork, classify(fork.stranded, fork.later))
   }
 
   var plan = Plan {

@@ -1,0 +1,70 @@
+// What the plan's items promise. Only claims use this, and it calls none of the code that it
+// judges.
+import json { RawJson }
+import ./classify { Conflict, Verdict }
+import ./fork { Fork }
+import ./log { Entry, Row }
+import ./plan { Item, Reason }
+
+pub spec fn shows_all(items: [Item], fork: Fork, verdicts: [Verdict]) -> Bool {
+  items.size == fork.stranded.size and items.size == verdicts.size and every at, item in items {
+    shows_entry(item, fork.stranded[at])
+      and shows_verdict(item, fork.stranded[at], verdicts[at], fork.later)
+  }
+}
+
+// The item is the whole of this transaction, and has nothing of another's.
+pub spec fn shows_entry(item: Item, entry: Entry) -> Bool {
+  item.position == entry.position
+    and item.hash == entry.hash
+    and item.request == entry.request
+    and (every row: Row { item.reads.has(row) == entry.reads.has(row) })
+    and shows_writes(item.writes, entry)
+}
+
+pub spec fn shows_writes(writes: Map<Row, RawJson>, entry: Entry) -> Bool {
+  (every row, _ in writes { entry.writes.has(row) }) and every row, value in entry.writes {
+    writes.get(row) is some(raw) and identical(RawJson.read_json(value), some(raw))
+  }
+}
+
+pub spec fn shows_verdict(item: Item, entry: Entry, verdict: Verdict, later: [Entry]) -> Bool {
+  match verdict {
+    :recoverable => item.verdict is :recoverable and item.retry is none and item.conflicts is none
+    :repeated(at, depends_on_conflict) => item.verdict is :repeated
+      and item.conflicts is none
+      and item.retry is some(retry)
+      and later.get(at) is some(other)
+      and retry.new_position == other.position
+      and retry.depends_on_conflict == depends_on_conflict
+      and are_differences(retry.differing_rows, entry, other)
+    :conflicting(conflicts) => item.verdict is :conflicting
+      and item.retry is none
+      and item.conflicts is some(reasons)
+      and reasons.size == conflicts.size
+      and every at, reason in reasons { shows_conflict(reason, conflicts[at]) }
+  }
+}
+
+pub spec fn are_differences(rows: [Row], original: Entry, retry: Entry) -> Bool {
+  every row: Row {
+    rows.has(row) == (original.writes.get(row) != retry.writes.get(row))
+  }
+}
+
+spec fn shows_conflict(reason: Reason, conflict: Conflict) -> Bool {
+  match conflict {
+    :written_since(row, position) => says(reason, "written_since", row, none, position)
+    :read_since(row, position) => says(reason, "read_since", row, none, position)
+    :depends_on_conflict(row, position) => says(reason, "depends_on_conflict", row, position, none)
+    :retried_differently(row, position) => says(reason, "retried_differently", row, position, none)
+    :request_reused(position) => says(reason, "request_reused", none, position, none)
+  }
+}
+
+spec fn says(reason: Reason, cause: Str, row: Row?, on_old: Int?, on_new: Int?) -> Bool {
+  reason.cause == cause
+    and reason.row == row
+    and reason.old_position == on_old
+    and reason.new_position == on_new
+}
