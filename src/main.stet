@@ -96,6 +96,18 @@ fn write_plan(plan: Plan, out: cli.File?) {
 }
 
 fn run(options: Options) -> u8 {
+  // What's written is the plan of this run's search, and exit code 0 means that it has verdicts.
+  claim before make_plan(search, _, _) {
+    last fork.search returned found and identical(found, search)
+  }
+
+  claim before write_plan(written, _) { last make_plan returned made and identical(made, written) }
+  claim if succeeds {
+    write_plan returned _
+      and last make_plan returned made
+      and result == if made.stranded is none { 1 } else { 0 }
+  }
+
   plan = review(options)
   write_plan(plan, options.out)
   io.report(if plan.stranded is none { 1 } else { 0 }, system.unquoted_line(plan.summary))

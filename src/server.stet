@@ -19,8 +19,22 @@ data SentEntry is Json {
 
 data Page is Json { server: Name, entries: List<SentEntry> }
 
+spec fn is_as_sent(entry: Entry, sent: SentEntry) -> Bool {
+  entry.position == sent.position
+    and entry.hash == sent.hash
+    and entry.parent == sent.parent
+    and entry.request == sent.request
+    and (every row: Row { entry.reads.has(row) == sent.reads.has(row) })
+    and (every row: Row { entry.writes.has(row) == sent.writes.has(row) })
+    and every row, raw in sent.writes {
+      json.normalize(raw.text()) returns value and entry.writes.get(row) == value
+    }
+}
+
 // Two servers may spell the same contents differently, so each value is given one spelling.
 fn entry_from(take sent: SentEntry) -> Entry {
+  claim if succeeds { is_as_sent(result, old sent) }
+
   var writes = Map<Row, Value>()
   for row, value in sent.writes { writes[row] = json.normalize(value.text()) }
 
@@ -51,6 +65,12 @@ pub fn Server.new(url: Url, auth: web.Auth?, page_size: PageSize) -> Server {
 
 // Returns the entries from just before a position, or from the end of the log, newest first.
 pub fn Server.page(edit self, before: Position?) -> List<Entry> {
+  claim if succeeds {
+    last json.decode_strict<Page> returned sent
+      and result.size == sent.entries.size
+      and every at, entry in result { is_as_sent(entry, sent.entries[at]) }
+  }
+
   // One transaction may be very large, so a page may be as large as JSON can be.
   call = web.Request { decompress: true, allow_close_delimited: true, max_body: json.max_size }
   response = match before {
