@@ -11,10 +11,12 @@ with scenarios
 
 // ## The fake servers
 
-// A busy server commits another transaction after each page that it sends.
+// A busy server commits another transaction after each page that it sends, and one that's rewriting
+// changes its first.
 shared type Databases {
   transactions: Map<Text, List<Text>>,
   is_busy: Bool = false,
+  is_rewriting: Bool = false,
   has_weak_hashes: Bool = false,
 }
 
@@ -27,6 +29,7 @@ Databases is Peers {
     if @has_weak_hashes { whole = with_weak_hashes(whole) }
     entries = page_of(whole, before, limit)
     if @is_busy { @transactions[request.peer].push("cart=1") }
+    if @is_rewriting { @transactions[request.peer][0] += " y" }
 
     list = entries.map(entry => entry_json(entry))
     FakeResponse {
@@ -57,6 +60,8 @@ fn Databases.set(edit self, name: Str, take transactions: List<Text>) {
 
 fn Databases.start_work(edit self) { @is_busy = true }
 
+fn Databases.start_rewriting(edit self) { @is_rewriting = true }
+
 fn Databases.weaken_hashes(edit self) { @has_weak_hashes = true }
 
 with Peers = Databases {
@@ -68,6 +73,8 @@ with Peers = Databases {
 
 const usual_summary =
   "4 transactions stranded after position 2: 1 repeated, 1 recoverable, 2 conflicting.\n"
+
+const whole_plan: [u8] = embed "golden/plan.json"
 
 // ## Running the tool
 
@@ -98,6 +105,14 @@ test "the plan is the same for any page size, printed or saved" {
   })
 }
 
+test "every part of the plan is written, under its own name" {
+  with_tool(() => {
+    Peers.set("db-1", ["z=1", "#pay z a=1 b=1", "#note z cart=7", "b order=1"])
+    Peers.set("db-2", ["z=1", "y=1", "y=2", "y=3", "#pay z a=1 b=2"])
+    expect json.normalize(compare().stdout) == json.normalize(whole_plan)
+  })
+}
+
 test "work that's committed during the search is beyond the stated positions" {
   with_tool(() => {
     Peers.start_work()
@@ -114,6 +129,18 @@ test "unrelated logs give a plan with nothing classified, and exit code 1" {
     Peers.set("db-2", ["y=1", "z=2"])
     run = compare()
     expect run.exit_code == 1 and run.stdout.contains(`"stranded": null`)
+  })
+}
+
+test "a server with an empty log gives a saved plan with nothing classified, and exit code 1" {
+  with_tool(() => {
+    (name, member) = each(("db-1", "old_leader"), ("db-2", "new_leader"))
+    Peers.set(name, [])
+    expect compare("--out plan.json").exit_code == 1
+
+    plan = json.parse(read_file("plan.json") else "")
+    expect plan.at(member).json() == "\{\"server\":\"{name}\",\"last_position_examined\":null}"
+    expect plan.at("stranded").json() == "null"
   })
 }
 
@@ -143,6 +170,23 @@ test "each token goes to its own server" {
     [to_old, to_new] = since.outgoing_calls("GET /log") else panic("there's a call to each server")
     expect to_old.contains("token-1") and not to_old.contains("token-2")
     expect to_new.contains("token-2") and not to_new.contains("token-1")
+  })
+}
+
+test "a token isn't sent to another machine over plain HTTP" {
+  with_tool(() => {
+    since = checkpoint()
+    variable = each("OLD_LEADER_TOKEN", "NEW_LEADER_TOKEN")
+    run = run_command("{variable}=token-1 --old http://db-1.example --new http://db-2.example")
+    expect is_refused(run, 2, "can only be sent to an https address")
+    expect not run.stderr.contains("token-1") and since.outgoing_calls("GET /log") == []
+  })
+}
+
+test "a log whose history is rewritten between two pages is refused" {
+  with_tool(() => {
+    Peers.start_rewriting()
+    expect is_refused(compare("--page-size 2"), 3, "the old leader: position 4 isn't the parent")
   })
 }
 

@@ -60,3 +60,26 @@ test "without a shared entry, the plan doesn't pass for an empty one" {
     .ends_with(`"compared_back_to":1,"last_shared_entry":null,"stranded":null}`)
   expect plan_for(["a=1"], []).summary.ends_with("the logs have no position in common.")
 }
+
+test "a log that was trimmed isn't said to differ from its first entry" {
+  search = search_logs(log_of(["a=1", "b=1", "c=1"]), log_of(["a=1", "x=1", "y=1"])[1..])
+  expect make_plan(search, "db-1", "db-2").summary
+    .ends_with("the logs differ back to position 2, and one has nothing older.")
+}
+
+test "the summary counts each verdict by itself" {
+  plan = plan_for(["z=1", "#pay a=1", "b=1", "c=1", "x=1", "x", "x"], ["z=1", "x=2", "#pay a=1"])
+  expect plan.summary
+    == "6 transactions stranded after position 1: 1 repeated, 2 recoverable, 3 conflicting."
+}
+
+test "a row's contents are written exactly" {
+  value = each(
+    "9007199254740993",
+    "1e+400",
+    `"\ud800\n"`,
+    `{"a":[null,{}]}`,
+    "[".repeat(200) + "]".repeat(200),
+  )
+  expect json.encode(plan_for(["z=1", "a={value}"], ["z=1"])).ends_with("\{\"a\":{value}}}]}")
+}
