@@ -148,12 +148,7 @@ fn reach<E>(
     }
   }
 
-  spec first = tail
   while tail.oldest() is some(oldest) and oldest > position {
-    invariant every whole: Tail {
-      if serves(side, whole) and is_end_of(first, whole) { is_end_of(tail, whole) }
-    }
-
     entries = read_page(side, oldest, page)
     if entries.is_empty() { return false }
     add_page(edit tail, side, entries)

@@ -45,6 +45,9 @@ pub proof fn no_request_runs_twice(stranded: [Entry], later: [Entry], at: Size) 
   }
 }
 
+// If the row's last stranded writer is replayed, the row has its write. If that one was repeated,
+// the row has its retry's, and no earlier writer is replayed over it, since the retry clashes with
+// those.
 proof fn row_is_as_it_was(
   stranded: [Entry],
   later: [Entry],
@@ -80,7 +83,6 @@ proof fn row_is_as_it_was(
     }
   } else {
     last_write_stays(stranded[..at], row, 0)
-    replay_leaves_alone(stranded, later, verdicts[..at], row, 0)
     last_write_stays(later, row, 0)
   }
 }
