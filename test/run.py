@@ -13,8 +13,8 @@ sys.path.insert(0, str(pathlib.Path(__file__).resolve().parent.parent / "demo"))
 from serve import LATER, SHARED, STRANDED, make_server, transaction
 
 
-def review(stranded, later):
-    with make_server(0, SHARED + stranded, SHARED + later) as server:
+def review(stranded, later, shared=SHARED):
+    with make_server(0, shared + stranded, shared + later) as server:
         threading.Thread(target=server.serve_forever, daemon=True).start()
         url = f"http://127.0.0.1:{server.server_port}"
         command = [os.environ["PROGRAM"], "--old", f"{url}/old", "--new", f"{url}/new", "--out", "plan.json"]
@@ -22,9 +22,9 @@ def review(stranded, later):
         server.shutdown()
 
     plan = json.loads(pathlib.Path("plan.json").read_text())
-    assert plan["last_shared_entry"]["position"] == len(SHARED)
-    assert plan["old_leader"]["last_position_examined"] == len(SHARED) + len(stranded)
-    assert plan["new_leader"]["last_position_examined"] == len(SHARED) + len(later)
+    assert plan["last_shared_entry"]["position"] == len(shared)
+    assert plan["old_leader"]["last_position_examined"] == len(shared) + len(stranded)
+    assert plan["new_leader"]["last_position_examined"] == len(shared) + len(later)
     assert [transaction(item["request"], item["reads"], item["writes"]) for item in plan["stranded"]] == stranded
     return [item["verdict"] for item in plan["stranded"]]
 
@@ -41,6 +41,10 @@ for n in range(length // 3):
     stranded.append(transaction(f"link-{n}", [f"chain/{n}"], {f"chain/{n + 1}": n}))
     later += [payment] + [transaction(f"visit-{n}-{k}", ["menu"], {f"visits/{n}": k}) for k in range(2)]
 assert review(stranded, later) == ["repeated", "recoverable", "conflicting"] * (length // 3)
+
+# The database was idle before the failover, so the search reads back through all of its heartbeats.
+idle = SHARED + [transaction(None, [], {})] * length
+assert review(STRANDED, LATER, idle) == ["repeated", "recoverable", "conflicting", "conflicting"]
 
 # Each of these is larger than a usual limit on a response, and the last conflicts on one row only.
 rows = {f"photos/{n}": "x" * 200 for n in range(100_000)}
