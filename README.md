@@ -29,8 +29,8 @@ asked for at a time (1000). If a server needs a bearer token, set `OLD_LEADER_TO
 | 3 | A log can't be read, or doesn't fit together. |
 | 4 | The plan can't be written. |
 
-All the entries after the shared one are held in memory. With a million small ones on each server,
-a run took 10 seconds and 1.6 GB.
+All the entries after the shared one are held in memory, and so are any heartbeats that lead up to
+it. With a million small ones after it on each server, a run took 10 seconds and 1.6 GB.
 
 ## What the servers have to send
 
@@ -49,7 +49,8 @@ before position P, newest first. A page may be short. An empty one means that th
 - `reads` names every row that was looked up, even one that wasn't found.
 - `writes` has each written row's new contents, or null if it was deleted.
 
-An entry is *shared* if both servers send it alike in all of those fields, from `position` on.
+An entry is *shared* if both servers send it alike in all of those fields, from `position` on. A
+*heartbeat* has no request, reads or writes.
 
 ## The verdicts
 
@@ -74,6 +75,7 @@ The first of these rules that fits gives its verdict:
 - `old_leader` and `new_leader` give each server's name and `last_position_examined`. The verdicts
   say nothing about work after that, so run the tool again just before you replay anything.
 - `compared_back_to` is where the backward search stopped, and `last_shared_entry` is what it found.
+  Older entries that were read only serve to check the hashes.
 - `stranded` lists the transactions in the order to replay them, or is null without a shared entry.
   Each has its `position`, `verdict`, `hash`, `request`, `reads` and `writes`. A conflicting one has
   `conflicts`, which name each cause, row and other transaction. A repeated one has `retry`, with the
@@ -81,28 +83,51 @@ The first of these rules that fits gives its verdict:
 
 ## How it's checked
 
-**Proved** (src/rules.stet has the rules for verdicts):
-- Both servers sent the shared entry alike, and no later position is shared. Without a shared entry,
-  nothing is classified.
-- The plan states the last position that was read from each server, and lists each of the old
-  leader's positions after the shared entry exactly once. Each has one verdict, which takes in all of
-  the new leader's work that was read.
+**Proved of the search** (src/fork.stet):
+- Both servers sent the shared entry alike, no later position is shared, and nothing that was read
+  from both differs before it.
+- If each server answers from one log, in pages of any length:
+  - What's kept from it is the end of that log, with nothing skipped.
+  - If the two logs share an entry, however far back, a search that finishes finds the last one.
+  - If the logs differ at a position that both still have, and only heartbeats follow, none of those
+    is taken for the shared entry, whatever the hashes are.
+  - The search doesn't refuse them, if equal hashes do mean equal histories.
+
+**Proved of the verdicts** (src/rules.stet and src/replay.stet):
+- Each transaction gets exactly the verdict that the four rules above give it. So work that was built
+  on a repeated transaction is recoverable only if that one's own retry left the same contents.
 - A transaction that depends on a conflicting one, by however long a chain, is never recoverable.
-- A request that the new leader has carried out since is never recoverable, and no other is repeated.
-- A recoverable transaction touches no row that the new leader wrote, and writes none that it read,
-  unless the retry of an earlier stranded transaction then left that row as its original did.
-- Nothing conflicts unless it reuses a request, clashes with the new leader's work, or touches a row
-  that was written by an earlier transaction which won't be replayed.
+- If the recoverable transactions are replayed in order, after the new leader's work that was read,
+  each finds every row that it reads or writes as it was on the old leader.
+- No recoverable transaction has a request that the new leader has carried out since the shared entry,
+  or that an earlier stranded one has.
+- Each cause of a conflict is true of the transaction that it names. Unless the request was reused,
+  the causes name all the rows that stand in the way, and no others.
+
+**Proved of the plan, before it's turned into JSON** (src/plan.stet and src/plan_rules.stet):
+- It states the last position that was read from each server, and lists each of the old leader's
+  positions after the shared entry exactly once. Without a shared entry, nothing is classified.
+- Each item has that transaction's own hash, request, reads and writes, and its verdict, which takes in
+  all of the new leader's work that was read. So it has that verdict's causes, or its retry and exactly
+  the rows that differ.
+- An entry keeps the fields that were decoded from its page, with each value in one spelling. The plan
+  that's given to be written is the one made from this run's search.
+
+The proofs are about runs that finish. They don't rule out a crash, which leaves no new plan.
 
 **Only tested:**
-- The search finds the shared entry whenever both logs still have it.
-- The exact verdicts, above all for work that was built on a retry. They're compared with a slow
-  model, and replayed to see that each recoverable transaction finds its rows as they were.
-- Putting the verdicts into the plan, with their causes, differing rows, summary and transactions.
-- HTTP, JSON, the options, the tokens and saving the plan, also under simulated faults.
+- Asking the right server for the right page over HTTP, the old leader first.
+- Decoding the pages, spelling a row's contents, and writing the plan as JSON.
+- The summary, and which cause and transaction are named when several are true of one row.
+- The options, the tokens, the exit codes and saving the plan, also under simulated faults.
 
 **Checked on every run:** each server's pages have no gap, follow one chain of hashes, and come from
-one server. The two servers have different names.
+one server. The two servers have different names. Where they have the same hash, they have the same
+entry there, and at each earlier position that was read from both.
 
-**Trusted:** the servers' hashes, which aren't computed again, and that `reads` and `writes` are
-complete. A transaction that scanned a range has to name something that an insert there also writes.
+**Trusted:**
+- The servers' hashes, which aren't computed again, for the history that wasn't read from both. If a
+  hash doesn't cover the entries before it, a difference there can still be missed.
+- That `reads` and `writes` are complete. A transaction that scanned a range has to name something
+  that an insert there also writes.
+- That an empty page means that there's nothing older.
