@@ -39,9 +39,9 @@ Databases is Peers {
 }
 
 fn entry_json(entry: Entry) -> Text {
-  var writes = Map<Text, Int>()
+  var writes = Map<Text, json.RawJson>()
   for row, value in entry.writes {
-    writes[row] = value.to_int() else panic("values are numbers")
+    writes[row] = json.RawJson.read_json(value) else panic("values are JSON")
   }
 
   json.object()
@@ -110,6 +110,15 @@ test "every part of the plan is written, under its own name" {
     Peers.set("db-1", ["z=1", "#pay z a=1 b=1", "#note z cart=7", "b order=1"])
     Peers.set("db-2", ["z=1", "y=1", "y=2", "y=3", "#pay z a=1 b=2"])
     expect json.normalize(compare().stdout) == json.normalize(whole_plan)
+  })
+}
+
+test "the plan has a row's contents as the old leader spelled them" {
+  with_tool(() => {
+    number = each("123456789012345678901234", "10.0", "19.90", "-0.0")
+    Peers.set("db-1", ["z=1", "balance={number}"])
+    Peers.set("db-2", ["z=1"])
+    expect compare().stdout.contains("\"balance\": {number}\n")
   })
 }
 
