@@ -26,9 +26,7 @@ spec fn is_as_sent(entry: Entry, sent: SentEntry) -> Bool {
     and entry.request == sent.request
     and (every row: Row { entry.reads.has(row) == sent.reads.has(row) })
     and (every row: Row { entry.writes.has(row) == sent.writes.has(row) })
-    and every row, raw in sent.writes {
-      json.normalize(raw.text()) returns value and entry.writes.get(row) == value
-    }
+    and every row, raw in sent.writes { entry.writes.get(row) == raw.text() }
 }
 
 // Two servers may spell the same contents differently, so each value is given one spelling.
