@@ -110,14 +110,14 @@ The first of these rules that fits gives its verdict:
 - Each item has that transaction's own hash, request, reads and writes, and its verdict, which takes in
   all of the new leader's work that was read. So it has that verdict's causes, or its retry and exactly
   the rows that differ.
-- An entry keeps the fields that were decoded from its page, with each value in one spelling. The plan
-  that's given to be written is the one made from this run's search.
+- An entry keeps the fields that were decoded from its page, with each row's contents spelled as they
+  were sent. The plan that's given to be written is the one made from this run's search.
 
 The proofs are about runs that finish. They don't rule out a crash, which leaves no new plan.
 
 **Only tested:**
 - Asking the right server for the right page over HTTP, the old leader first.
-- Decoding the pages, spelling a row's contents, and writing the plan as JSON.
+- Decoding the pages, which spellings count as the same contents, and writing the plan as JSON.
 - The summary, and which cause and transaction are named when several are true of one row.
 - The options, the tokens, the exit codes and saving the plan, also under simulated faults.
 

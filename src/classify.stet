@@ -57,7 +57,7 @@ fn Review.conflict_on(self, row: Str, is_written: Bool) -> Conflict? {
     :conflicting(_) | :repeated(_, true) => :depends_on_conflict(row, writer.position)
     :recoverable => none  // That one was cleared to write the row, and is replayed first.
     :repeated(retry, false) => {
-      if @later.entries[retry].writes.get(row) != writer.writes.get(row) {
+      if @later.entries[retry].wrote(row) != writer.wrote(row) {
         return :retried_differently(row, writer.position)
       }
 

@@ -34,7 +34,7 @@ pub type Search {
   claim if @shared is some(position) { agree_up_to(@old_log, @new_log, position) }
 
 spec fn agree_at(old_log: Tail, new_log: Tail, position: Position) -> Bool {
-  old_log.at(position) is some(a) and new_log.at(position) is some(b) and a == b
+  old_log.at(position) is some(a) and new_log.at(position) is some(b) and a.is_like(b)
 }
 
 spec fn both_have(old_log: Tail, new_log: Tail, position: Position) -> Bool {
@@ -175,7 +175,7 @@ fn add_page(edit tail: Tail, side: Side, take entries: List<Entry>) {
 
 fn is_shared(old_entry: Entry, new_entry: Entry) -> Bool {
   if old_entry.hash != new_entry.hash { return false }
-  if old_entry != new_entry { fail Contradiction { position: old_entry.position } }
+  if not old_entry.is_like(new_entry) { fail Contradiction { position: old_entry.position } }
   true
 }
 
@@ -239,7 +239,7 @@ fn check_history(old_log: Tail, new_log: Tail, shared: Position) {
   for position in reverse 1..=shared {
     old_entry = old_log.at(position) else return
     new_entry = new_log.at(position) else return
-    if old_entry != new_entry { fail Contradiction { position } }
+    if not old_entry.is_like(new_entry) { fail Contradiction { position } }
   }
 }
 
@@ -307,7 +307,7 @@ pub fn search<E>(page: fn(Side, Position?) -> List<Entry> fails E) -> Search {
       if both_serve(old_whole, new_whole)
           and have_true_hashes(old_whole, new_whole)
           and old_entry.hash == new_entry.hash {
-        agree_up_to(old_whole, new_whole, position) and old_entry == new_entry
+        agree_up_to(old_whole, new_whole, position) and old_entry.is_like(new_entry)
       }
     }
 

@@ -1,4 +1,4 @@
-import ./samples { log_of, page_of, search_logs, with_weak_hashes }
+import ./samples { log_of, page_of, search_logs, value_of, with_weak_hashes }
 
 fn shared_by(old_log: [Str], new_log: [Str]) -> Position? {
   search_logs(log_of(old_log), log_of(new_log), each(1, 2, 100)).shared
@@ -26,7 +26,7 @@ test "the same transaction at the same position isn't shared if what came before
 test "the same hash for different transactions is refused" {
   old_log = log_of(["a=1", "b=1"])
   var new_log = copy old_log
-  new_log[1].writes["b"] = "2"
+  new_log[1].writes["b"] = value_of("2")
   expect search_logs(old_log, new_log) fails Contradiction { position: 2 }
 }
 

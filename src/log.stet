@@ -1,12 +1,22 @@
 // A server's transaction log, and the part of it that has been read so far.
+import json { RawJson }
 
 pub type Position = Int where it >= 1
 
 // Names a row, table included, such as "accounts/7".
 pub type Row = Text
 
-// A row's contents, as JSON with its members sorted. A deleted row has "null".
-pub type Value = Text
+// A row's contents, which are null if it was deleted. People replay what was `sent`. Two servers
+// may spell the same contents differently, so compare them by `normalized`.
+pub type Value { pub readonly sent: RawJson, pub readonly normalized: Text }
+
+pub fn Value.new(take sent: RawJson) -> Value {
+  claim identical(result.sent, old sent)
+  claim json.normalize((old sent).text()) returns spelling and result.normalized == spelling
+
+  normalized = json.normalize(sent.text()) catch _ { panic("a RawJson from a page is valid JSON") }
+  Value { sent, normalized }
+}
 
 // One committed transaction.
 pub data Entry {
@@ -16,6 +26,36 @@ pub data Entry {
   request: Text?,  // the customer's idempotency key, which a retry sends again
   reads: Set<Row>,
   writes: Map<Row, Value>,
+}
+
+// Returns what this transaction wrote to a row, in the spelling that's compared.
+pub fn Entry.wrote(self, row: Str) -> Str? { @writes.get(row)?.normalized }
+
+// Whether the two are the same entry, however each spells its rows' contents.
+pub fn Entry.is_like(self, other: Entry) -> Bool {
+  // The claims about a search use this too, so it can't be loosened unnoticed.
+  claim result
+    == (@position == other.position
+      and @hash == other.hash
+      and @parent == other.parent
+      and @request == other.request
+      and @reads == other.reads
+      and every row: Row { @wrote(row) == other.wrote(row) })
+
+  @position == other.position
+    and @hash == other.hash
+    and @parent == other.parent
+    and @request == other.request
+    and @reads == other.reads
+    and @differing_rows(other).is_empty()
+}
+
+// Returns the rows that only one of the two wrote, or that they left with different contents.
+pub fn Entry.differing_rows(self, other: Entry) -> List<Row> {
+  claim every row: Row { result.has(row) == (@wrote(row) != other.wrote(row)) }
+
+  @writes.keys().filter(row => other.wrote(row) != @wrote(row))
+    + other.writes.keys().filter(row => not @writes.has(row))
 }
 
 // Whether only its position and hashes tell this entry from any other heartbeat.

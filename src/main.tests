@@ -40,9 +40,7 @@ Databases is Peers {
 
 fn entry_json(entry: Entry) -> Text {
   var writes = Map<Text, json.RawJson>()
-  for row, value in entry.writes {
-    writes[row] = json.RawJson.read_json(value) else panic("values are JSON")
-  }
+  for row, value in entry.writes { writes[row] = value.sent }
 
   json.object()
     .put("position", entry.position)
@@ -119,6 +117,15 @@ test "the plan has a row's contents as the old leader spelled them" {
     Peers.set("db-1", ["z=1", "balance={number}"])
     Peers.set("db-2", ["z=1"])
     expect compare().stdout.contains("\"balance\": {number}\n")
+  })
+}
+
+test "spelling doesn't keep an entry from being shared" {
+  with_tool(() => {
+    Peers.weaken_hashes()  // The usual ones cover the spelling.
+    Peers.set("db-1", [`z={"a":1.50,"b":2}`])
+    Peers.set("db-2", [`z={"b":2,"a":1.5}`])
+    expect compare().stderr.starts_with("Nothing is stranded")
   })
 }
 

@@ -96,7 +96,7 @@ test "the verdicts match a slow model" (seed: u64) {
 type Database { values: Map<Text, Text> = Map(), requests: Set<Text> = Set() }
 
 fn Database.apply(edit self, entry: Entry) {
-  for row, value in entry.writes { @values[row] = value }
+  for row, value in entry.writes { @values[row] = value.normalized }
   if entry.request is some(request) { @requests.add(request) }
 }
 

@@ -69,14 +69,6 @@ fn reason_for(conflict: Conflict) -> Reason {
   }
 }
 
-// Returns the rows that only one of the two wrote, or that they left with different contents.
-fn differing_rows(original: Entry, retry: Entry) -> List<Row> {
-  claim plan_rules.are_differences(result, original, retry)
-
-  original.writes.keys().filter(row => retry.writes.get(row) != original.writes.get(row))
-    + retry.writes.keys().filter(row => not original.writes.has(row))
-}
-
 table class_of(verdict: Verdict) -> Class {
   :repeated(_, _) => :repeated
   :recoverable    => :recoverable
@@ -88,7 +80,7 @@ fn retry_for(entry: Entry, verdict: Verdict, later: [Entry]) -> Retry? {
   retry = later[at]
   Retry {
     new_position: retry.position,
-    differing_rows: differing_rows(entry, retry),
+    differing_rows: entry.differing_rows(retry),
     depends_on_conflict,
   }
 }
@@ -97,10 +89,7 @@ fn raw_writes(entry: Entry) -> Map<Row, RawJson> {
   claim plan_rules.shows_writes(result, entry)
 
   var writes = Map<Row, RawJson>()
-  for row, value in entry.writes {
-    writes[row] = RawJson.read_json(value) else panic("a row's contents are JSON")
-  }
-
+  for row, value in entry.writes { writes[row] = value.sent }
   writes
 }
 

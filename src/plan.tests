@@ -34,6 +34,12 @@ test "a retry's differences are named" {
     == [`{"new_position":3,"differing_rows":["b","c","d"],"depends_on_conflict":false}`]
 }
 
+test "a retry that only spells a row differently left the same contents" {
+  plan = plan_for(["z=1", "#pay a=1.50", "a b=1"], ["z=1", "#pay a=1.5"])
+  expect members(plan, "retry")[0].contains(`"differing_rows":[]`)
+  expect members(plan, "verdict")[1] == `"recoverable"`
+}
+
 test "each conflict names its row and the other transaction" {
   plan = plan_for(["z=1", "a=1 b=1", "b", "#pay c=1", "c", "#pay"], ["z=1", "a=2", "b", "#pay c=2"])
   expect members(plan, "conflicts") == [

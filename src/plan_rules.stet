@@ -24,7 +24,7 @@ pub spec fn shows_entry(item: Item, entry: Entry) -> Bool {
 
 pub spec fn shows_writes(writes: Map<Row, RawJson>, entry: Entry) -> Bool {
   (every row, _ in writes { entry.writes.has(row) }) and every row, value in entry.writes {
-    writes.get(row) is some(raw) and identical(RawJson.read_json(value), some(raw))
+    writes.get(row) is some(raw) and identical(raw, value.sent)
   }
 }
 
@@ -47,9 +47,7 @@ pub spec fn shows_verdict(item: Item, entry: Entry, verdict: Verdict, later: [En
 }
 
 pub spec fn are_differences(rows: [Row], original: Entry, retry: Entry) -> Bool {
-  every row: Row {
-    rows.has(row) == (original.writes.get(row) != retry.writes.get(row))
-  }
+  every row: Row { rows.has(row) == (original.wrote(row) != retry.wrote(row)) }
 }
 
 spec fn shows_conflict(reason: Reason, conflict: Conflict) -> Bool {

@@ -1,13 +1,13 @@
 // What people rely on when they replay the recoverable transactions. Only the prover uses this. It
 // speaks of what the rows hold, and not of the rules that give the verdicts.
 import ./classify { Verdict, classify }
-import ./log { Entry, Row, Value }
+import ./log { Entry, Row }
 import ./rules
 
 // What a row holds after these transactions, or none if it's still as it was at the shared entry.
-spec fn contents(entries: [Entry], row: Row) -> Value? {
+spec fn contents(entries: [Entry], row: Row) -> Text? {
   last = entries.last() else return none
-  last.writes.get(row) else contents(entries[..entries.size - 1], row)
+  last.wrote(row) else contents(entries[..entries.size - 1], row)
 }
 
 // What it holds on the new leader, after the recoverable ones among `verdicts` have been replayed.
@@ -16,10 +16,10 @@ spec fn replayed_contents(
   later: [Entry],
   verdicts: [Verdict],
   row: Row,
-) -> Value? {
+) -> Text? {
   if verdicts.is_empty() { return contents(later, row) }
   last = verdicts.size - 1
-  if verdicts[last] is :recoverable and stranded.get(last)?.writes.get(row) is some(value) {
+  if verdicts[last] is :recoverable and stranded.get(last)?.wrote(row) is some(value) {
     return value
   }
 

@@ -107,7 +107,7 @@ pub spec fn is_clear(stranded: [Entry], later: [Entry], before: [Verdict], row: 
     last_unreplayed_writer(stranded, before, row) else return is_quiet_from(later, 0, entry, row)
   before[writer] is :repeated(retry, false)
     and retry < later.size
-    and later[retry].writes.get(row) == stranded[writer].writes.get(row)
+    and later[retry].wrote(row) == stranded[writer].wrote(row)
     and is_quiet_from(later, retry + 1, entry, row)
 }
 
@@ -163,7 +163,7 @@ pub spec fn is_true(
         and stranded[earlier].writes.has(row)
         and verdict is :repeated(retry, _)
         and retry < later.size
-        and later[retry].writes.get(row) != stranded[earlier].writes.get(row)
+        and later[retry].wrote(row) != stranded[earlier].wrote(row)
     }
     :request_reused(position) => any earlier in 0..before.size {
       stranded[earlier].position == position and same_request(entry, stranded[earlier])

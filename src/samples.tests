@@ -1,9 +1,12 @@
 // Builds logs for the tests from a line of words for each transaction. In "#pay a b=5", the request
 // is "pay", row a is read, and 5 is written to row b.
 import codec
+import json { RawJson }
 import sha256
 import ./fork { Search, search }
-import ./log { Entry, Position }
+import ./log { Entry, Position, Value }
+
+pub fn value_of(text: Str) -> Value { Value(RawJson.read_json(text) else panic("values are JSON")) }
 
 // Returns the log of these transactions, oldest first, from position 1.
 pub fn log_of(transactions: [Str]) -> List<Entry> {
@@ -24,7 +27,7 @@ pub fn log_of(transactions: [Str]) -> List<Entry> {
       if word.strip_prefix("#") is some(request) {
         entry.request = request
       } else if word.cut('=') is (row, some(value)) {
-        entry.writes[row] = value
+        entry.writes[row] = value_of(value)
       } else {
         entry.reads.add(word)
       }

@@ -26,15 +26,19 @@ spec fn is_as_sent(entry: Entry, sent: SentEntry) -> Bool {
     and entry.request == sent.request
     and (every row: Row { entry.reads.has(row) == sent.reads.has(row) })
     and (every row: Row { entry.writes.has(row) == sent.writes.has(row) })
-    and every row, raw in sent.writes { entry.writes.get(row) == raw.text() }
+    and every row, raw in sent.writes {
+      entry.writes.get(row) is some(value)
+        and identical(value.sent, raw)
+        and json.normalize(raw.text()) returns spelling
+        and entry.wrote(row) == spelling
+    }
 }
 
-// Two servers may spell the same contents differently, so each value is given one spelling.
 fn entry_from(take sent: SentEntry) -> Entry {
-  claim if succeeds { is_as_sent(result, old sent) }
+  claim is_as_sent(result, old sent)
 
   var writes = Map<Row, Value>()
-  for row, value in sent.writes { writes[row] = json.normalize(value.text()) }
+  for row, raw in sent.writes { writes[row] = Value(raw) }
 
   Entry {
     position: sent.position,

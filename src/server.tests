@@ -1,4 +1,5 @@
 import web
+import ./samples { value_of }
 
 fn page_with(entries: Str, server: Str = "db-1") -> web.SendResult {
   web.reply(200, "\{\"server\": \"{server}\", \"entries\": [{entries}]}")
@@ -10,7 +11,7 @@ fn read_entries(entries: Str) -> List<Entry> {
   with Http = edit http { server.page(none) }
 }
 
-test "an entry is read with one spelling for each value" {
+test "an entry is read as it was sent, with one spelling to compare each value by" {
   entries = read_entries(
     `{"position": 7, "hash": "h7", "parent": "h6", "request": "pay", "reads": ["a", "a"],`
       + `"writes": {"a": {"y": 1.50, "x": 9007199254740993}, "b": null}}`
@@ -22,9 +23,14 @@ test "an entry is read with one spelling for each value" {
       parent: "h6",
       request: "pay",
       reads: Set.of(["a"]),
-      writes: Map.of_pairs([("a", `{"x":9007199254740993,"y":1.5}`), ("b", "null")]),
+      writes: Map.of_pairs([
+        ("a", value_of(`{"y": 1.50, "x": 9007199254740993}`)),
+        ("b", value_of("null")),
+      ]),
     },
   ]
+  expect entries[0].wrote("a") == `{"x":9007199254740993,"y":1.5}`
+  expect entries[0].wrote("b") == "null"
 }
 
 test "an entry that could mislead the review is refused" {
