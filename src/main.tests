@@ -12,17 +12,22 @@ with scenarios
 // ## The fake servers
 
 // A busy server commits another transaction after each page that it sends, and one that's rewriting
-// changes its first.
+// changes its first. One that's flaky fails every other call.
 shared type Databases {
   transactions: Map<Text, List<Text>>,
   is_busy: Bool = false,
   is_rewriting: Bool = false,
   has_weak_hashes: Bool = false,
+  is_flaky: Bool = false,
+  calls: Int = 0,
 }
 
 Databases is Peers {
   fn respond(edit self, request: PeerRequest) -> FakeResponse {
     expect request.route == ["GET", "log"]  // Neither database is ever changed.
+    @calls += 1
+    if @is_flaky and @calls % 2 == 1 { return FakeResponse { status: 503, delay_ms: 300 } }
+
     limit = request.query.get("limit")?.to_int() else return FakeResponse { status: 400 }
     before = request.query.get("before")?.to_int()
     var whole = log_of(@transactions[request.peer].map(words => words[..]))
@@ -61,6 +66,8 @@ fn Databases.start_work(edit self) { @is_busy = true }
 fn Databases.start_rewriting(edit self) { @is_rewriting = true }
 
 fn Databases.weaken_hashes(edit self) { @has_weak_hashes = true }
+
+fn Databases.make_flaky(edit self) { @is_flaky = true }
 
 with Peers = Databases {
   transactions: Map.of_pairs([
@@ -212,6 +219,16 @@ test "a server that can't be read is named, and an earlier plan is kept" {
     set_peer("db-2", each(:down, :stall, :status(401), :status(404), :status(503)))
     expect is_refused(compare("--out plan.json"), 3, "can't read the log of the new leader")
     expect read_file("plan.json") == "earlier"
+  })
+}
+
+test "a long search outlasts servers that fail every other call" {
+  with_tool(() => {
+    Peers.set("db-1", ["z=1"] + List.filled(100, "a=1"))
+    expected = compare().stdout
+    Peers.make_flaky()
+    run = compare("--page-size 1")
+    expect run.exit_code == 0 and run.stdout == expected
   })
 }
 

@@ -5,10 +5,17 @@ fn page_with(entries: Str, server: Str = "db-1") -> web.SendResult {
   web.reply(200, "\{\"server\": \"{server}\", \"entries\": [{entries}]}")
 }
 
-fn read_entries(entries: Str) -> List<Entry> {
-  var http = web.FakeHttp { replies: [page_with(entries)] }
+fn read_replies(take replies: List<web.SendResult>) -> List<Entry> {
+  var http = web.FakeHttp { replies }
   var server = Server("https://db.example", none, 50)
   with Http = edit http { server.page(none) }
+}
+
+fn read_entries(entries: Str) -> List<Entry> { read_replies([page_with(entries)]) }
+
+// A reply that has no length, and ends when the connection does.
+fn streamed(body: [u8]) -> web.SendResult {
+  :response(web.Response { status: 200, body, maybe_truncated: true })
 }
 
 test "an entry is read as it was sent, with one spelling to compare each value by" {
@@ -61,6 +68,11 @@ test "pages are asked for by position, and asked for again after a server error"
     "https://db.example/admin/log?limit=50&before=7",
     "https://db.example/admin/log?limit=50&before=7",
   ]
+}
+
+test "a page that's cut off, or that the server timed out on, is asked for again" {
+  fault = each(streamed(`{"server": "db-1", "ent`), web.reply(408))
+  expect read_replies([fault, page_with("")]) == []
 }
 
 test "pages from two servers behind one address are refused" {
