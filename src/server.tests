@@ -75,6 +75,27 @@ test "a page that's cut off, or that the server timed out on, is asked for again
   expect read_replies([fault, page_with("")]) == []
 }
 
+// The ways that a call can go wrong, though the next one may work.
+type Fault = turned_away(u8) | cut_off(u8) | broke_off | timed_out
+
+fn Fault.reply(self, page: [u8]) -> web.SendResult {
+  statuses: [u16; 6] = [408, 429, 500, 502, 503, 504]
+  match self {
+    :turned_away(choice) => web.reply(statuses[choice % 6])
+    :cut_off(size) => streamed(page[..Int(size) % page.size])
+    :broke_off => :truncated(200, :ended_early)
+    :timed_out => :timed_out
+  }
+}
+
+test "a page is read after any three passing faults, and given up after four" (faults: [Fault; 4]) {
+  entry = `{"position": 1, "hash": "h", "reads": ["é"], "writes": {"a": [1.5e3, null]}}`
+  page = "\{\"server\": \"db-1\", \"entries\": [{entry}]}"
+  replies = faults.map(fault => fault.reply(page)) + [streamed(page)]
+  for first in 1..=4 { expect read_replies(replies[first..]) == read_entries(entry) }
+  expect read_replies(replies) fails error.Error { .. }
+}
+
 test "pages from two servers behind one address are refused" {
   var http = web.FakeHttp { replies: [page_with(""), page_with("", "db-2")] }
   var server = Server("https://db.example", none, 50)
