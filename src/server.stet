@@ -55,14 +55,42 @@ pub type PageSize = Int where it >= 1
 // `name` is what the server calls itself, once it has sent a page.
 pub type Server { api: web.Client, page_size: PageSize, pub readonly name: Text? }
 
-// Reading a log changes nothing, so a call that fails can simply be made again.
 pub fn Server.new(url: Url, auth: web.Auth?, page_size: PageSize) -> Server {
-  retry = web.Retry { statuses: [429, 500, 502, 503, 504] }
-  Server {
-    api: web.Client { site: web.site(url), auth, timeout: 1m, retry },
-    page_size,
-    name: none,
+  Server { api: web.Client { site: web.site(url), auth }, page_size, name: none }
+}
+
+// Whether this could be the start of a page, but isn't a whole one.
+fn is_cut_off(body: [u8]) -> Bool {
+  (body.trim_start().first() else '{') == '{'
+    and json.find_error(body, from_request: false) is some(e)
+    and e.cause is :not_json
+}
+
+// If a body has no length, only its JSON shows that the connection closed too soon.
+fn Server.send_once(self, path: Url, call: web.Request) -> web.SendResult {
+  answer = @api.send(path, call)
+  :response(response) = answer else return answer
+  if response.ok() and response.maybe_truncated and is_cut_off(response.body) {
+    return :truncated(response.status, :ended_early)
   }
+
+  answer
+}
+
+// Reading a log changes nothing, so a call that fails can simply be made again. A Client's own
+// retries have a budget, which would end a long search of a flaky server.
+fn Server.get(self, path: Url) -> web.Response {
+  // One transaction may be very large, so a page may be as large as JSON can be.
+  call = web.Request {
+    timeout: 1m,
+    max_body: json.max_size,
+    decompress: true,
+    allow_close_delimited: true,
+    truncate_body: true,  // Otherwise a 429 or 503 whose body broke off isn't tried again.
+  }
+
+  retry = web.Retry { statuses: [408, 429, 500, 502, 503, 504], retry_truncated: true }
+  web.with_retries(call, retry, () => @send_once(path, call)).require_success(call)
 }
 
 // Returns the entries from just before a position, or from the end of the log, newest first.
@@ -73,15 +101,13 @@ pub fn Server.page(edit self, before: Position?) -> List<Entry> {
       and every at, entry in result { is_as_sent(entry, sent.entries[at]) }
   }
 
-  // One transaction may be very large, so a page may be as large as JSON can be.
-  call = web.Request { decompress: true, allow_close_delimited: true, max_body: json.max_size }
   response = match before {
-    some(position) => @api.request("/log?limit={@page_size}&before={position}", call)
-    none => @api.request("/log?limit={@page_size}", call)
+    some(position) => @get("/log?limit={@page_size}&before={position}")
+    none => @get("/log?limit={@page_size}")
   }
 
   // This is strict so that a misspelled "request" is refused, and doesn't hide the retries.
-  Page { server, entries } = json.decode_strict<Page>(response.body)
+  Page { server, entries } = json.decode_strict<Page>(response.full_body())
   if @name is some(name) and name != server {
     fail error.other("it called itself {name}, and then {server}")
   }

@@ -75,6 +75,10 @@ test "a page that's cut off, or that the server timed out on, is asked for again
   expect read_replies([fault, page_with("")]) == []
 }
 
+test "a reply that isn't a page at all isn't taken for one that was cut off" {
+  expect read_replies([streamed("<html>"), page_with("")]) fails json.Error { .. }
+}
+
 // The ways that a call can go wrong, though the next one may work.
 type Fault = turned_away(u8) | cut_off(u8) | broke_off | timed_out
 

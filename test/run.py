@@ -10,11 +10,22 @@ import threading
 
 sys.dont_write_bytecode = True
 sys.path.insert(0, str(pathlib.Path(__file__).resolve().parent.parent / "demo"))
-from serve import LATER, SHARED, STRANDED, make_server, transaction
+from serve import LATER, SHARED, STRANDED, Pages, make_server, transaction
 
 
-def review(stranded, later, shared=SHARED):
+class BrokenPages(Pages):
+    """Closes the connection partway through its first three replies."""
+    faults = [b"200 OK", b"200 OK\r\nContent-Length: 99", b"503 Busy\r\nContent-Length: 99"]
+
+    def do_GET(self):
+        if not self.faults:
+            return super().do_GET()
+        self.wfile.write(b"HTTP/1.0 " + self.faults.pop() + b'\r\n\r\n{"server": "db')
+
+
+def review(stranded, later, shared=SHARED, handler=Pages):
     with make_server(0, shared + stranded, shared + later) as server:
+        server.RequestHandlerClass = handler
         threading.Thread(target=server.serve_forever, daemon=True).start()
         url = f"http://127.0.0.1:{server.server_port}"
         command = [os.environ["PROGRAM"], "--old", f"{url}/old", "--new", f"{url}/new", "--out", "plan.json"]
@@ -30,6 +41,7 @@ def review(stranded, later, shared=SHARED):
 
 
 assert review(STRANDED, LATER) == ["repeated", "recoverable", "conflicting", "conflicting"]
+assert review(STRANDED, LATER, handler=BrokenPages) == review(STRANDED, LATER)
 
 # Every third request is retried, and every third is a link in one long chain from a conflict.
 length = int(sys.argv[1]) if len(sys.argv) > 1 else 60_000
