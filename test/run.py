@@ -36,7 +36,7 @@ def review(stranded, later, shared=SHARED, handler=Pages):
     assert plan["last_shared_entry"]["position"] == len(shared)
     assert plan["old_leader"]["last_position_examined"] == len(shared) + len(stranded)
     assert plan["new_leader"]["last_position_examined"] == len(shared) + len(later)
-    assert [transaction(item["request"], item["reads"], item["writes"]) for item in plan["stranded"]] == stranded
+    assert [transaction(item.get("request"), item["reads"], item["writes"]) for item in plan["stranded"]] == stranded
     return [item["verdict"] for item in plan["stranded"]]
 
 
@@ -62,3 +62,17 @@ assert review(STRANDED, LATER, idle) == ["repeated", "recoverable", "conflicting
 rows = {f"photos/{n}": "x" * 200 for n in range(100_000)}
 stranded = [transaction("import", [], rows), transaction("edit", list(rows), {"stock/lamp": None})]
 assert review(stranded, [LATER[0], stranded[0]]) == ["repeated", "conflicting"]
+
+
+def cpu_seconds(stranded, later):
+    before = os.times().children_user
+    review(stranded, LATER + later)
+    return os.times().children_user - before
+
+
+# Many transactions read one large row, which a retry restored.
+upload = transaction("upload", [], {"row": "x" * 8_000_000})
+readers = [transaction(None, ["row"], {})] * 30_000
+apart = cpu_seconds([upload], [upload]) + cpu_seconds(readers, [])
+together = cpu_seconds([upload] + readers, [upload])
+assert together < 3 * apart + 0.5, f"{together:.1f} s together, and {apart:.1f} s apart"
