@@ -70,9 +70,23 @@ def cpu_seconds(stranded, later):
     return os.times().children_user - before
 
 
-# Many transactions read one large row, which a retry restored.
-upload = transaction("upload", [], {"row": "x" * 8_000_000})
-readers = [transaction(None, ["row"], {})] * 30_000
-apart = cpu_seconds([upload], [upload]) + cpu_seconds(readers, [])
-together = cpu_seconds([upload] + readers, [upload])
-assert together < 3 * apart + 0.5, f"{together:.1f} s together, and {apart:.1f} s apart"
+# Many small transactions that are built on a large one take about as long as the two do apart,
+# whichever part of it is large and whatever its verdict is.
+text = "x" * 8_000_000
+small = [transaction(None, ["row"], {})] * 30_000
+small_seconds = cpu_seconds(small, [])
+names = [f"rows/{n}" for n in range(30_000)]
+for part, large in {
+    "contents": transaction("upload", [], {"row": text + "a"}),
+    "request": transaction(text, [], {"row": 1}),
+    "rows": transaction("upload", names, dict.fromkeys(names + ["row"], 1)),
+}.items():
+    for outcome, later in {
+        "left alone": [],
+        "overwritten": [transaction(None, [], {"row": 2})],
+        "retried": [large],
+        "retried differently": [{**large, "writes": {"row": text + "b"}}],
+    }.items():
+        apart = cpu_seconds([large], later) + small_seconds
+        together = cpu_seconds([large] + small, later)
+        assert together < 3 * apart + 0.5, f"{part}, {outcome}: {together:.1f} s, and {apart:.1f} s apart"
