@@ -27,12 +27,21 @@ type Review {
   verdicts: List<Verdict> = [],
   last_writers: Map<Row, Size> = Map(),
   requests: Map<Text, Size> = Map(),
+
+  // Whether the retry of a row's last writer left the same contents. Those may be large, so they're
+  // compared once, and not for each transaction that touches the row.
+  is_restored: Map<Row, Bool> = Map(),
 }
   claim @verdicts.size <= @stranded.size
   claim lists_last_writes(@last_writers, @stranded[..@verdicts.size])
   claim lists_requests(@requests, @stranded[..@verdicts.size])
   claim every at, verdict in @verdicts {
     rules.all_hold(@stranded, @later.entries, @verdicts[..at], verdict)
+  }
+  claim every row, source in @last_writers {
+    if @verdicts[source] is :repeated(retry, _) {
+      @is_restored.get(row) == (@later.entries[retry].wrote(row) == @stranded[source].wrote(row))
+    }
   }
 
 // Returns what stops the next stranded transaction from reading this row, or from writing it.
@@ -57,9 +66,7 @@ fn Review.conflict_on(self, row: Str, is_written: Bool) -> Conflict? {
     :conflicting(_) | :repeated(_, true) => :depends_on_conflict(row, writer.position)
     :recoverable => none  // That one was cleared to write the row, and is replayed first.
     :repeated(retry, false) => {
-      if @later.entries[retry].wrote(row) != writer.wrote(row) {
-        return :retried_differently(row, writer.position)
-      }
+      if not @is_restored[row] { return :retried_differently(row, writer.position) }
 
       // The retry left the row as it was on the old leader, so only the work after that counts.
       clash(@later, retry + 1, row, is_written)
@@ -166,6 +173,19 @@ fn Review.judge(self, entry: Entry) -> Verdict {
   if conflicts.is_empty() { :recoverable } else { :conflicting(conflicts) }
 }
 
+fn note_retry(edit is_restored: Map<Row, Bool>, original: Entry, retry: Entry) {
+  claim every row: Row {
+    is_restored.get(row)
+      == if original.writes.has(row) {
+        some(retry.wrote(row) == original.wrote(row))
+      } else {
+        (old is_restored).get(row)
+      }
+  }
+
+  for row, _ in original.writes { is_restored[row] = retry.wrote(row) == original.wrote(row) }
+}
+
 fn Review.judge_next(edit self) {
   claim identical(@stranded, old @stranded) and identical(@later, old @later)
 
@@ -174,6 +194,9 @@ fn Review.judge_next(edit self) {
   @verdicts.push(@judge(entry))
   note_writes(edit @last_writers, entry, at)
   if entry.request is some(request) { @requests[request] = at }
+  if @verdicts[at] is :repeated(retry, _) {
+    note_retry(edit @is_restored, entry, @later.entries[retry])
+  }
 }
 
 // Returns a verdict for each of `stranded`. Both logs begin after the shared entry, oldest first.
