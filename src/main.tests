@@ -222,6 +222,22 @@ test "a server that can't be read is named, and an earlier plan is kept" {
   })
 }
 
+test "a redirect is refused, since it may lead to the other server" {
+  with_tool(() => {
+    headers: List<(Text, Text)> = [("location", "{peer_address("db-2")}/log?limit=9")]
+    set_peer_behavior("db-1", Behavior { response: :status(each(301, 307)), headers })
+    expect is_refused(compare(), 3, "redirects aren't followed, so give that server's own address")
+  })
+}
+
+test "a page that's refused is named" {
+  with_tool(() => {
+    Peers.set("db-1", ["z=1", "z=2", `a={"x":1,"x":2}`, "b=1"])
+    expect is_refused(compare(), 3, "the newest page: has a duplicate key")
+    expect is_refused(compare("--page-size 1"), 3, "the page before position 4: has a duplicate")
+  })
+}
+
 test "a long search outlasts servers that fail every other call" {
   with_tool(() => {
     Peers.set("db-1", ["z=1"] + List.filled(100, "a=1"))
