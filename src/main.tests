@@ -92,7 +92,11 @@ fn compare(options: Str = "", variables: Str = "") -> CommandResult {
   run_command("{variables} --old {peer_address("db-1")} --new {peer_address("db-2")} {options}")
 }
 
+// Whether this is a name from a library, such as web.Request.max_body.
+fn is_name_in_code(word: Str) -> Bool { word.cut('.').1 is some(rest) and rest.contains("_") }
+
 fn is_refused(run: CommandResult, exit_code: Int, message: Str) -> Bool {
+  expect not run.stderr.words().any(word => is_name_in_code(word))
   run.exit_code == exit_code and run.stdout == "" and run.stderr.contains(message)
 }
 
