@@ -27,4 +27,5 @@
 - If the shared entry is a heartbeat, both logs are read and compared back to the last entry that isn't one, or until one of them ends. Otherwise no page is asked for once the shared entry is found.
 - Row contents are compared as JSON values, so the order of members doesn't matter, and 1.50 is 1.5. The plan spells them as the old leader did, apart from whitespace.
 - A call that fails or is turned away for now is made up to four times, and each try may take a minute. A page that's cut off counts as a failed call. Retry-After is obeyed, unless it asks for more than about four minutes in all, which ends the run.
+- A redirect isn't followed, since the old leader may send callers to the new one.
 - A run that ends without a plan leaves an earlier `--out` file as it was.

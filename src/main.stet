@@ -31,26 +31,36 @@ fn url_from(option: Str, value: cli.Setting) -> Url {
     else fail Failure.bad_setting("{system.unquoted_line(option)} has to be an http or https URL")
 }
 
+fn bad_token(name: LogLine) -> Failure {
+  :bad_setting(
+    "{name} has to be just the token, and can only be sent to an https address or to this machine"
+  )
+}
+
 fn connect(options: Options) -> (Server, Server) {
   old_url = url_from("--old", options.old_url)
   new_url = url_from("--new", options.new_url)
+  old_auth = if settings.has("OLD_LEADER_TOKEN") {
+    web.bearer_from_env("OLD_LEADER_TOKEN", old_url) catch _ { fail bad_token("OLD_LEADER_TOKEN") }
+  } else {
+    none
+  }
+
+  new_auth = if settings.has("NEW_LEADER_TOKEN") {
+    web.bearer_from_env("NEW_LEADER_TOKEN", new_url) catch _ { fail bad_token("NEW_LEADER_TOKEN") }
+  } else {
+    none
+  }
+
   {
-    old_auth = if settings.has("OLD_LEADER_TOKEN") {
-      web.bearer_from_env("OLD_LEADER_TOKEN", old_url)
-    } else {
-      none
-    }
-
-    new_auth = if settings.has("NEW_LEADER_TOKEN") {
-      web.bearer_from_env("NEW_LEADER_TOKEN", new_url)
-    } else {
-      none
-    }
-
     (Server(old_url, old_auth, options.page_size), Server(new_url, new_auth, options.page_size))
   } catch e {
     fail Failure.bad_setting("{e}")
   }
+}
+
+fn page_name(before: Int?) -> LogLine {
+  if before is some(position) { "the page before position {position}" } else { "the newest page" }
 }
 
 fn unreadable(side: Side, reason: LogLine) -> Failure {
@@ -60,7 +70,7 @@ fn unreadable(side: Side, reason: LogLine) -> Failure {
 fn search_servers(edit old_leader: Server, edit new_leader: Server) -> Search {
   fork.search((side, before) => {
     edit leader = if side is :old_leader { old_leader } else { new_leader }
-    leader.page(before) catch e { fail unreadable(side, "{e}") }
+    leader.page(before) catch e { fail unreadable(side, "{page_name(before)}: {e}") }
   }) catch e {
     match e {
       Failure(failure) => fail failure

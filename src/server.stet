@@ -90,7 +90,12 @@ fn Server.get(self, path: Url) -> web.Response {
   }
 
   retry = web.Retry { statuses: [408, 429, 500, 502, 503, 504], retry_truncated: true }
-  web.with_retries(call, retry, () => @send_once(path, call)).require_success(call)
+  answer = web.with_retries(call, retry, () => @send_once(path, call))
+  if answer.status() is some(300..=399) {
+    fail error.other("redirects aren't followed, so give that server's own address")
+  }
+
+  answer.require_success(call)
 }
 
 // Returns the entries from just before a position, or from the end of the log, newest first.
