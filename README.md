@@ -101,8 +101,8 @@ The first of these rules that fits gives its verdict:
   each finds every row that it reads or writes as it was on the old leader.
 - No recoverable transaction has a request that the new leader has carried out since the shared entry,
   or that an earlier stranded one has.
-- Each cause of a conflict is true of the transaction that it names. Unless the request was reused,
-  the causes name all the rows that stand in the way, and no others.
+- Each cause of a conflict is true of the transaction that it names. A reused request is named as such.
+  Otherwise the causes name all the rows that stand in the way, and no others.
 
 **Proved of the plan, before it's turned into JSON** (src/plan.stet and src/plan_rules.stet):
 - It states the last position that was read from each server, and lists each of the old leader's

@@ -181,7 +181,8 @@ pub spec fn row_of(conflict: Conflict) -> Row? {
   }
 }
 
-// Each cause is true. Unless the request is reused, they name just the rows that aren't clear.
+// Each cause is true. A reused request is the only one. Otherwise they name just the rows that
+// aren't clear.
 pub spec fn explains_conflict(
   stranded: [Entry],
   later: [Entry],
@@ -190,8 +191,10 @@ pub spec fn explains_conflict(
 ) -> Bool {
   entry = stranded.get(before.size) else return false
   :conflicting(conflicts) = verdict else return true
+  is_reused = any earlier in 0..before.size { same_request(entry, stranded[earlier]) }
   (every conflict in conflicts { is_true(stranded, later, before, conflict) })
-    and (conflicts is [:request_reused(_)] or every row: Row {
+    and is_reused == (conflicts is [:request_reused(_)])
+    and (is_reused or every row: Row {
       (any conflict in conflicts { row_of(conflict) == row })
         == (touches(entry, row) and not is_clear(stranded, later, before, row))
     })
