@@ -112,6 +112,8 @@ The first of these rules that fits gives its verdict:
   the rows that differ.
 - An entry keeps the fields that were decoded from its page, with each row's contents spelled as they
   were sent. The plan that's given to be written is the one made from this run's search.
+- A page is only accepted if it has the same server's name as the pages before it, and a plan never
+  has the same name for both servers.
 
 The proofs are about runs that finish. They don't rule out a crash, which leaves no new plan.
 

@@ -83,6 +83,8 @@ fn search_servers(edit old_leader: Server, edit new_leader: Server) -> Search {
 }
 
 fn review(options: Options) -> Plan {
+  claim if succeeds { result.old_leader.server != result.new_leader.server }
+
   var (old_leader, new_leader) = connect(options)
   search = search_servers(edit old_leader, edit new_leader)
   old_name = old_leader.name else panic("a search reads a page from each server")

@@ -106,6 +106,13 @@ pub fn Server.page(edit self, before: Position?) -> List<Entry> {
       and every at, entry in result { is_as_sent(entry, sent.entries[at]) }
   }
 
+  // All the pages that are accepted come from one server.
+  claim if succeeds {
+    last json.decode_strict<Page> returned sent and @name == sent.server
+  }
+
+  claim old @name is none or @name == old @name
+
   response = match before {
     some(position) => @get("/log?limit={@page_size}&before={position}")
     none => @get("/log?limit={@page_size}")
