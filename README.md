@@ -86,6 +86,7 @@ The first of these rules that fits gives its verdict:
 **Proved of the search** (src/fork.stet):
 - Both servers sent the shared entry alike, no later position is shared, and nothing that was read
   from both differs before it.
+- If none is shared, `compared_back_to` is the oldest position that was read from both.
 - If each server answers from one log, in pages of any length:
   - What's kept from it is the end of that log, with nothing skipped.
   - If the two logs share an entry, however far back, a search that finishes finds the last one.

@@ -30,6 +30,14 @@ pub type Search {
   }
   claim @shared is none or @shared == @compared_back_to
 
+  // Without one, the search stopped at the oldest position that was read from both servers.
+  claim if @compared_back_to is some(oldest) { both_have(@old_log, @new_log, oldest) }
+  claim every position: Position {
+    if @shared is none and both_have(@old_log, @new_log, position) {
+      @compared_back_to is some(oldest) and oldest <= position
+    }
+  }
+
   // Nothing that was read from both servers shows a difference before the shared entry.
   claim if @shared is some(position) { agree_up_to(@old_log, @new_log, position) }
 
@@ -141,7 +149,7 @@ fn reach<E>(
   page: fn(Side, Position?) -> List<Entry> fails E,
 ) -> Bool {
   claim has_grown(old tail, tail)
-  claim if succeeds and result and tail.oldest() is some(oldest) { oldest <= position }
+  claim if succeeds and tail.oldest() is some(oldest) { result == (oldest <= position) }
   claim every whole: Tail {
     if serves(side, whole) and is_end_of(old tail, whole) {
       succeeds and is_end_of(tail, whole) and (result or whole.at(position) is none)
