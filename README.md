@@ -28,9 +28,10 @@ asked for at a time (1000). If a server needs a bearer token, set `OLD_LEADER_TO
 | 2 | An option is wrong, or both URLs lead to the same server. |
 | 3 | A log can't be read, or doesn't fit together. |
 | 4 | The plan can't be written. |
+| 141 | The plan was printed to a pipe that had closed. |
 
 All the entries after the shared one are held in memory, and so are any heartbeats that lead up to
-it. With a million small ones after it on each server, a run took 10 seconds and 1.6 GB.
+it. With a million small ones after it on each server, a run took 5 seconds and 1.4 GB.
 
 ## What the servers have to send
 
@@ -45,9 +46,11 @@ before position P, newest first. A page may be short. An empty one means that th
 - `server` names the machine, and not its role.
 - `position` counts up from 1, with no gaps.
 - `hash` covers this entry and all those before it. `parent` is the previous entry's hash, if any.
-- `request` is the customer's idempotency key, which a retry sends again. It's optional.
+- `request` is the customer's idempotency key, which a retry sends again. It's optional, and no two
+  customers may share one.
 - `reads` names every row that was looked up, even one that wasn't found.
-- `writes` has each written row's new contents, or null if it was deleted.
+- `writes` has each written row's new contents, or null if it was deleted. A page is refused if an
+  object in it repeats a name, or it's over 10,000 levels deep, so send such contents as a string.
 
 An entry is *shared* if both servers send it alike in all of those fields, from `position` on. A
 *heartbeat* has no request, reads or writes.
@@ -58,7 +61,7 @@ A stranded transaction *depends on* an earlier one if it read or wrote a row whi
 The first of these rules that fits gives its verdict:
 
 1. **Conflicting** (`request_reused`), if an earlier stranded transaction has the same request.
-2. **Repeated**, if the new leader has its request.
+2. **Repeated**, if the new leader has carried out its request since the shared entry.
 3. **Conflicting**, if any one of its rows has one of these causes:
    - `depends_on_conflict`: the row was written by a conflicting transaction, or by a repeated one
      that depends on a conflict, however indirectly.
@@ -113,20 +116,20 @@ The first of these rules that fits gives its verdict:
   the rows that differ.
 - An entry keeps the fields that were decoded from its page, with each row's contents spelled as they
   were sent. The plan that's given to be written is the one made from this run's search.
-- A page is only accepted if it has the same server's name as the pages before it, and a plan never
-  has the same name for both servers.
 
 The proofs are about runs that finish. They don't rule out a crash, which leaves no new plan.
 
 **Only tested:**
-- Asking the right server for the right page over HTTP, the old leader first.
+- Asking the right server for the right page over HTTP, the old leader first, and asking again after
+  a fault.
 - Decoding the pages, which spellings count as the same contents, and writing the plan as JSON.
 - The summary, and which cause and transaction are named when several are true of one row.
 - The options, the tokens, the exit codes and saving the plan, also under simulated faults.
 
-**Checked on every run:** each server's pages have no gap, follow one chain of hashes, and come from
-one server. The two servers have different names. Where they have the same hash, they have the same
-entry there, and at each earlier position that was read from both.
+**Checked on every run:** each server's pages have no gap, and follow one chain of hashes. Where the two
+servers have the same hash, they have the same entry there, and at each earlier position that was read
+from both. Each server's pages have one name, which differs from the other's. It's proved that these
+checks let nothing else through.
 
 **Trusted:**
 - The servers' hashes, which aren't computed again, for the history that wasn't read from both. If a
