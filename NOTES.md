@@ -1,30 +1,35 @@
 # Notes
 
 ## Open questions about the spec
-- **Which API do the servers have?** The spec names none, so README.md defines one. A real database needs an adapter that serves it.
-- **Is it a conflict if the new leader only read a row that a stranded transaction wrote?** Here it is, since the new leader acted on a value that should have changed, as when it ships an order to the old address.
-- **Is a retry that had a different result still a repeat?** Here it is, since the customer has had the new answer. The plan names the rows that differ, and what was built on those rows conflicts.
-- **Which is "the last position it examined"?** It could be the newest entry or where the backward search stopped, so the plan states both.
-- **How far should a matching hash be doubted?** Only reading both logs to their start could expose every hash that doesn't cover its history. Here, all that was read is compared, and a heartbeat is never taken on its hash if both logs go further back. With such hashes, a difference is still missed if both servers then have the same real transaction, and the difference is on a page that wasn't read. That can happen at the default page size, and the plan may then say that nothing is stranded. The alternative is to read back by a set distance, or to the start, on every run.
-- **Should a request be looked for before the shared entry?** Here it isn't, since the spec speaks of the new leader's later work. So if the old leader ran one request twice, and only the first run was replicated, the second can be called recoverable. Had both been stranded, it would conflict. Catching that also takes reading further back.
-- **Is the parent hash enough if a log begins just after the shared entry,** as after a restore from a snapshot? Here it isn't: the entry itself has to be in both logs, or nothing is classified. Accepting it would rest on the hash alone.
-- **Can two customers use the same request key?** Here keys are taken to be unique. If they aren't, one customer's lost write is called repeated because of another's, and only `differing_rows` shows it. The alternative is to call a retry that shares no row with its original a conflict.
-- **Should swapped servers be noticed?** `--old` and `--new` are taken at their word. If they're swapped, the new leader's work is listed as stranded, or nothing is if it has done none. The API would need a term or a role to tell.
-- **Is a stranded heartbeat a transaction?** Here it's listed and counted as recoverable, so an old leader that ran on alone inflates that count. It could be counted apart.
+None.
 
 ## Rules that must always hold
 1. Every stranded transaction is in the plan exactly once, with one verdict for the whole of it.
-2. A transaction that depends on a conflicting one, however indirectly, is never called recoverable.
-3. A replay never repeats a request that was carried out after the shared entry: one that was retried is never called recoverable. And none is written off as repeated unless the new leader has it.
-4. Replaying the recoverable transactions never overwrites or ignores what customers have done on the new leader. Once a retry has left a row just as its original did, only the work after that retry counts. Each replayed transaction finds its rows as they were on the old leader.
+2. Whatever is decided, a transaction that depends on a conflicting or dropped one, however indirectly, is never called recoverable.
+3. Whatever is decided, a replay never repeats a request that was carried out after the shared entry: one that was retried is never called recoverable. And none is written off as repeated unless the new leader has its request, or the reviewer names the entry that redid it.
+4. Replaying the recoverable transactions never overwrites or ignores what customers have done on the new leader, except as an approval allows. Once a retry has left a row just as its original did, only the work after that retry counts. Each replayed transaction that wasn't itself approved finds its rows as they were on the old leader.
 5. Matching position numbers alone never prove shared history. An entry isn't shared if anything that was read shows a difference before it. Without a shared entry, nothing is classified.
 6. The plan states the last position that it examined on each server, and skips nothing between there and the shared entry.
 7. If both logs still have a shared entry, the last one is found.
 8. The plan shows each transaction's own request, reads and writes, since people replay from it.
+9. A decision applies only to the transaction with its position and hash, and an approval never excuses work after `seen_through`.
+10. A replay never undoes a later transaction's retry. Neither an approval nor sharing that entry with an earlier transaction sets its writes aside.
+11. Bad decisions give exit code 5 and no plan.
 
 ## Other rules
-- If the new leader has a request twice, the first is the retry.
-- A transaction without a request is never repeated, even if the new leader has the same writes.
+- The servers have the API that README.md defines. A real database needs an adapter that serves it.
+- A row whose contents repeat a name, or are over 10,000 levels deep, ends the run with exit code 3.
+- It's a conflict even if the new leader only read a row that a stranded transaction wrote, since it acted on a value that should have changed.
+- A retry that had a different result is still a repeat, since the customer has had the new answer.
+- "The last position it examined" is stated both ways: each server's newest entry, and where the backward search stopped.
+- A matching hash is trusted for the history that wasn't read. If hashes don't cover their history, a difference on a page that wasn't read is missed, and the plan may say that nothing is stranded.
+- A request isn't looked for at or before the shared entry. So if the old leader ran one twice, and only the first run was replicated, the second can be recoverable.
+- The shared entry itself has to be in both logs. A parent hash isn't enough, even if a log begins just after it.
+- Request keys are taken to be unique. If two customers share one, the lost write is called repeated, and only `differing_rows` shows it.
+- `--old` and `--new` are taken at their word, so swapped servers aren't noticed.
+- A stranded heartbeat is listed and counted like any other transaction.
+- If the new leader has a request twice, the first is the retry. A transaction with that request that's decided `redone` is `done_twice`, whichever entry the decision names.
+- A transaction without a request is only repeated if it's decided `redone`, even if the new leader has the same writes.
 - If the first transaction after the failover is the same on both servers, hash and all, it counts as shared.
 - The same hash at the same position, for different transactions, ends the run with exit code 3, even before the shared entry. So does an unknown field in a page.
 - If the shared entry is a heartbeat, both logs are read and compared back to the last entry that isn't one, or until one of them ends. Otherwise no page is asked for once the shared entry is found.
@@ -32,3 +37,9 @@
 - A call that fails or is turned away for now is made up to four times, and each try may take a minute. A page that's cut off counts as a failed call. Retry-After is obeyed, unless it asks for more than about four minutes in all, which ends the run.
 - A redirect isn't followed, since the old leader may send callers to the new one.
 - A run that ends without a plan leaves an earlier `--out` file as it was.
+- Any whole number in a decision is checked after the search, so position 0 is "not stranded". If several decisions don't fit the logs, the lowest position is named.
+- A `note` that's null is no note.
+- A dropped or redone transaction still counts as a use of its request, so a later one with that request is `request_reused`. Redoing the later one doesn't make the earlier one repeated.
+- If several transactions share a retry, each one's `differing_rows` has the rows that the entry wrote for the others.
+- A later transaction's retry doesn't stand in a replay's way if the new leader then overwrote that row with a faithful retry of the write that the replay builds on.
+- A row has one cause. `retried_differently` comes before `written_since`, and that before `read_since`. The last two name the newest entry that still counts.
