@@ -1,6 +1,7 @@
 // Decides which stranded transactions still apply on the new leader.
-import ./later_work { LaterWork, lists_last_writes, lists_requests, note_writes }
+import ./later_work { LaterWork, lists_last_writes, note_writes }
 import ./log { Entry, Position, Row }
+import ./retries { Match, is_match, match_all }
 import ./rules
 
 // Why a transaction can't be replayed, with the position of the other one that's involved.
@@ -24,9 +25,9 @@ fn Verdict.spreads_conflict(self) -> Bool { self is :conflicting(_) | :repeated(
 type Review {
   stranded: [Entry],
   later: LaterWork,
+  matches: List<Match>,
   verdicts: List<Verdict> = [],
   last_writers: Map<Row, Size> = Map(),
-  requests: Map<Text, Size> = Map(),
 
   // Whether the retry of a row's last writer left the same contents. Those may be large, so they're
   // compared once, and not for each transaction that touches the row.
@@ -34,7 +35,8 @@ type Review {
 }
   claim @verdicts.size <= @stranded.size
   claim lists_last_writes(@last_writers, @stranded[..@verdicts.size])
-  claim lists_requests(@requests, @stranded[..@verdicts.size])
+  claim @matches.size == @stranded.size
+  claim every at, found in @matches { is_match(@stranded, @later.entries, at, found) }
   claim every at, verdict in @verdicts {
     rules.all_hold(@stranded, @later.entries, @verdicts[..at], verdict)
   }
@@ -158,19 +160,14 @@ fn Review.judge(self, entry: Entry) -> Verdict {
   proved require @verdicts.size < @stranded.size and identical(entry, @stranded[@verdicts.size])
   claim rules.all_hold(@stranded, @later.entries, @verdicts, result)
 
-  if entry.request is some(request) {
-    // This may be a duplicate, or a second step that no retry stands for. Only a person can tell.
-    if @requests.get(request) is some(earlier) {
-      return :conflicting([:request_reused(@stranded[earlier].position)])
-    }
-
-    if @later.retry_of(request) is some(retry) {
-      return :repeated(retry, @depends_on_conflict(entry))
+  match @matches[@verdicts.size] {
+    :retried(retry) => :repeated(retry, @depends_on_conflict(entry))
+    :reused(earlier) => :conflicting([:request_reused(@stranded[earlier].position)])
+    :unmatched => {
+      conflicts = @conflicts(entry)
+      if conflicts.is_empty() { :recoverable } else { :conflicting(conflicts) }
     }
   }
-
-  conflicts = @conflicts(entry)
-  if conflicts.is_empty() { :recoverable } else { :conflicting(conflicts) }
 }
 
 fn note_retry(edit is_restored: Map<Row, Bool>, original: Entry, retry: Entry) {
@@ -193,7 +190,6 @@ fn Review.judge_next(edit self) {
   entry = @stranded[at]
   @verdicts.push(@judge(entry))
   note_writes(edit @last_writers, entry, at)
-  if entry.request is some(request) { @requests[request] = at }
   if @verdicts[at] is :repeated(retry, _) {
     note_retry(edit @is_restored, entry, @later.entries[retry])
   }
@@ -204,7 +200,9 @@ pub fn classify(stranded: [Entry], later: [Entry]) -> List<Verdict> {
   claim result.size == stranded.size
   claim every at, verdict in result { rules.all_hold(stranded, later, result[..at], verdict) }
 
-  var review = Review { stranded, later: LaterWork(later) }
+  work = LaterWork(later)
+  matches = match_all(stranded, work)
+  var review = Review { stranded, later: work, matches }
   while review.verdicts.size < stranded.size { review.judge_next() }
   review.verdicts
 }

@@ -45,8 +45,22 @@ pub spec fn spreads_conflicts(stranded: [Entry], before: [Verdict], verdict: Ver
   if rests_on_conflict { is_held_back(verdict) } else { verdict is not :repeated(_, true) }
 }
 
-// A request is repeated if the new leader has it, unless it's the old leader's second use of that
-// request, which conflicts. The retry is the new leader's first use.
+pub spec fn is_reused(stranded: [Entry], at: Int) -> Bool {
+  stranded.get(at) is some(entry)
+    and any earlier in 0..at { same_request(entry, stranded[earlier]) }
+}
+
+// A transaction's retry is the new leader's first use of its request, unless it's the old leader's
+// second use of that request.
+pub spec fn is_retry(stranded: [Entry], later: [Entry], at: Int, retry: Int) -> Bool {
+  entry = stranded.get(at) else return false
+  0 <= retry < later.size
+    and not is_reused(stranded, at)
+    and same_request(entry, later[retry])
+    and every other in 0..retry { not same_request(entry, later[other]) }
+}
+
+// A transaction is repeated if it has a retry. One whose request is reused conflicts.
 pub spec fn recognizes_retries(
   stranded: [Entry],
   later: [Entry],
@@ -54,15 +68,11 @@ pub spec fn recognizes_retries(
   verdict: Verdict,
 ) -> Bool {
   entry = stranded.get(before.size) else return false
-  is_reused = any earlier in 0..before.size { same_request(entry, stranded[earlier]) }
   is_retried = any other in later { same_request(entry, other) }
   match verdict {
-    :repeated(retry, _) => not is_reused
-      and retry < later.size
-      and same_request(entry, later[retry])
-      and every other in later[..retry] { not same_request(entry, other) }
-    :recoverable => not is_reused and not is_retried
-    :conflicting(_) => is_reused or not is_retried
+    :repeated(retry, _) => is_retry(stranded, later, before.size, retry)
+    :recoverable => not is_reused(stranded, before.size) and not is_retried
+    :conflicting(_) => is_reused(stranded, before.size) or not is_retried
   }
 }
 
@@ -132,11 +142,9 @@ pub spec fn has_cause(
   verdict: Verdict,
 ) -> Bool {
   entry = stranded.get(before.size) else return false
-  verdict is not :conflicting(_)
-    or (any earlier in 0..before.size { same_request(entry, stranded[earlier]) })
-    or any row: Row {
-      touches(entry, row) and not is_clear(stranded, later, before, row)
-    }
+  verdict is not :conflicting(_) or is_reused(stranded, before.size) or any row: Row {
+    touches(entry, row) and not is_clear(stranded, later, before, row)
+  }
 }
 
 // Whether the transaction that this conflict names did what it says.
@@ -191,10 +199,9 @@ pub spec fn explains_conflict(
 ) -> Bool {
   entry = stranded.get(before.size) else return false
   :conflicting(conflicts) = verdict else return true
-  is_reused = any earlier in 0..before.size { same_request(entry, stranded[earlier]) }
   (every conflict in conflicts { is_true(stranded, later, before, conflict) })
-    and is_reused == (conflicts is [:request_reused(_)])
-    and (is_reused or every row: Row {
+    and is_reused(stranded, before.size) == (conflicts is [:request_reused(_)])
+    and (is_reused(stranded, before.size) or every row: Row {
       (any conflict in conflicts { row_of(conflict) == row })
         == (touches(entry, row) and not is_clear(stranded, later, before, row))
     })
