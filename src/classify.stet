@@ -1,4 +1,5 @@
 // Decides which stranded transactions still apply on the new leader.
+import ./decisions { Choice }
 import ./later_work { LaterWork, lists_last_writes, note_writes }
 import ./log { Entry, Position, Row }
 import ./retries { Match, is_match, match_all }
@@ -9,6 +10,7 @@ pub type Conflict =
   | written_since(row: Row, new_position: Position)
   | read_since(row: Row, new_position: Position)
   | depends_on_conflict(row: Row, old_position: Position)
+  | depends_on_dropped(row: Row, old_position: Position)
   | retried_differently(row: Row, old_position: Position)
   | request_reused(old_position: Position)
 
@@ -17,14 +19,18 @@ pub type Verdict =
   | repeated(retry: Size, depends_on_conflict: Bool)
   | recoverable
   | conflicting(List<Conflict>)
+  | dropped
 
 // Whether all that's built on this transaction has to be held back.
-fn Verdict.spreads_conflict(self) -> Bool { self is :conflicting(_) | :repeated(_, true) }
+fn Verdict.spreads_conflict(self) -> Bool {
+  self is :conflicting(_) | :dropped | :repeated(_, true)
+}
 
 // The stranded transactions that have been judged so far, which are the first of `stranded`.
 type Review {
   stranded: [Entry],
   later: LaterWork,
+  choices: [Choice],
   matches: List<Match>,
   verdicts: List<Verdict> = [],
   last_writers: Map<Row, Size> = Map(),
@@ -35,10 +41,10 @@ type Review {
 }
   claim @verdicts.size <= @stranded.size
   claim lists_last_writes(@last_writers, @stranded[..@verdicts.size])
-  claim @matches.size == @stranded.size
+  claim @choices.size == @stranded.size and @matches.size == @stranded.size
   claim every at, found in @matches { is_match(@stranded, @later.entries, at, found) }
   claim every at, verdict in @verdicts {
-    rules.all_hold(@stranded, @later.entries, @verdicts[..at], verdict)
+    rules.all_hold(@stranded, @later.entries, @choices, @verdicts[..at], verdict)
   }
   claim every row, source in @last_writers {
     if @verdicts[source] is :repeated(retry, _) {
@@ -66,6 +72,7 @@ fn Review.conflict_on(self, row: Str, is_written: Bool) -> Conflict? {
   writer = @stranded[source]
   match @verdicts[source] {
     :conflicting(_) | :repeated(_, true) => :depends_on_conflict(row, writer.position)
+    :dropped => :depends_on_dropped(row, writer.position)
     :recoverable => none  // That one was cleared to write the row, and is replayed first.
     :repeated(retry, false) => {
       if not @is_restored[row] { return :retried_differently(row, writer.position) }
@@ -158,10 +165,11 @@ fn Review.depends_on_conflict(self, entry: Entry) -> Bool {
 
 fn Review.judge(self, entry: Entry) -> Verdict {
   proved require @verdicts.size < @stranded.size and identical(entry, @stranded[@verdicts.size])
-  claim rules.all_hold(@stranded, @later.entries, @verdicts, result)
+  claim rules.all_hold(@stranded, @later.entries, @choices, @verdicts, result)
 
   match @matches[@verdicts.size] {
     :retried(retry) => :repeated(retry, @depends_on_conflict(entry))
+    _ if @choices[@verdicts.size] is :drop => :dropped
     :reused(earlier) => :conflicting([:request_reused(@stranded[earlier].position)])
     :unmatched => {
       conflicts = @conflicts(entry)
@@ -196,13 +204,16 @@ fn Review.judge_next(edit self) {
 }
 
 // Returns a verdict for each of `stranded`. Both logs begin after the shared entry, oldest first.
-pub fn classify(stranded: [Entry], later: [Entry]) -> List<Verdict> {
+pub fn classify(stranded: [Entry], later: [Entry], choices: [Choice]) -> List<Verdict> {
+  require choices.size == stranded.size
   claim result.size == stranded.size
-  claim every at, verdict in result { rules.all_hold(stranded, later, result[..at], verdict) }
+  claim every at, verdict in result {
+    rules.all_hold(stranded, later, choices, result[..at], verdict)
+  }
 
   work = LaterWork(later)
   matches = match_all(stranded, work)
-  var review = Review { stranded, later: work, matches }
+  var review = Review { stranded, later: work, choices, matches }
   while review.verdicts.size < stranded.size { review.judge_next() }
   review.verdicts
 }

@@ -1,7 +1,9 @@
 import ./samples { log_of }
 
-fn verdicts(stranded: [Str], later: [Str]) -> List<Verdict> {
-  classify(log_of(stranded), log_of(later))
+// `first` has the choices for the first transactions, and the rest are undecided.
+fn verdicts(stranded: [Str], later: [Str], first: [Choice] = []) -> List<Verdict> {
+  choices = List.filled_by(stranded.size, at => first.get(at) else Choice.undecided)
+  classify(log_of(stranded), log_of(later), choices)
 }
 
 test "work on rows that the new leader left alone is recoverable" {
@@ -90,4 +92,31 @@ test "a second stranded transaction with the same request is left to a person" {
   reused: Verdict = :conflicting([:request_reused(1)])
   expect verdicts(["#pay a=1", "#pay b=1"], []) == [:recoverable, reused]
   expect verdicts(["#pay a=1", "#pay b=1"], ["#pay a=1"]) == [:repeated(0, false), reused]
+}
+
+// ## Drops
+
+test "a dropped transaction holds back what depends on it, and nothing else" {
+  expect verdicts(["z a=1", "a b=1", "b", "z c=1"], [each("y=1", "a=2")], [:drop]) == [
+    :dropped,
+    :conflicting([:depends_on_dropped("a", 1)]),
+    :conflicting([:depends_on_conflict("b", 2)]),
+    :recoverable,
+  ]
+}
+
+test "a drop spreads through a repeated transaction" {
+  expect verdicts(["a=1", "#pay a b=1", "b"], ["#pay a b=1"], [:drop])
+    == [:dropped, :repeated(0, true), :conflicting([:depends_on_conflict("b", 2)])]
+}
+
+test "dropping a transaction that was retried changes nothing" {
+  expect verdicts(["#pay a=1", "a b=1"], ["#pay a=1"], [:drop])
+    == [:repeated(0, false), :recoverable]
+}
+
+test "either use of a request can be dropped, and dropping the first doesn't free the second" {
+  stranded = ["#pay a=1", "#pay b=1"]
+  expect verdicts(stranded, ["#pay a=1"], [:undecided, :drop]) == [:repeated(0, false), :dropped]
+  expect verdicts(stranded, [], [:drop]) == [:dropped, :conflicting([:request_reused(1)])]
 }

@@ -1,6 +1,7 @@
 // Checks the verdicts against a slow model of README.md's rules, and by replaying them.
 import random
 import ./classify { Verdict, classify }
+import ./decisions { Choice }
 import ./log { Entry }
 import ./samples { log_of }
 
@@ -17,8 +18,13 @@ fn random_words(edit rng: random.Rng) -> Text {
   words
 }
 
-// About half of the new leader's transactions are copies of stranded ones.
-fn for_many_failovers(seed: u64, check: fn([Entry], [Entry])) {
+fn random_choice(edit rng: random.Rng) -> Choice {
+  if rng.below(10) == 0 { :drop } else { :undecided }
+}
+
+// About half of the new leader's transactions are copies of stranded ones. Each failover is checked
+// with no decisions, and then with some.
+fn for_many_failovers(seed: u64, check: fn([Entry], [Entry], [Choice])) {
   var rng = random.new(seed)
   for _ in 0..30 {
     var stranded = List<Text>(), later = List<Text>()
@@ -28,7 +34,13 @@ fn for_many_failovers(seed: u64, check: fn([Entry], [Entry])) {
       later.push(if is_copy { stranded[rng.below(stranded.size)] } else { random_words(edit rng) })
     }
 
-    check(log_of(stranded.map(words => words[..])), log_of(later.map(words => words[..])))
+    old_log = log_of(stranded.map(words => words[..]))
+    new_log = log_of(later.map(words => words[..]))
+    var choices = List.filled(stranded.size, Choice.undecided)
+    for _ in 0..5 {
+      check(old_log, new_log, choices)
+      for edit choice in choices { choice = random_choice(edit rng) }
+    }
   }
 }
 
@@ -38,18 +50,20 @@ fn rows_of(entry: Entry) -> List<Text> {
 
 fn same_request(a: Entry, b: Entry) -> Bool { a.request is not none and a.request == b.request }
 
-type Class = repeated | recoverable | conflicting
+type Class = repeated | recoverable | conflicting | dropped
 
 table class_of(verdict: Verdict) -> Class {
   :repeated(_, _) => :repeated
   :recoverable    => :recoverable
   :conflicting(_) => :conflicting
+  :dropped        => :dropped
 }
 
 fn rests_on_conflict(stranded: [Entry], classes: [Class], at: Int) -> Bool {
   for earlier in 0..at {
     if not rows_of(stranded[at]).any(row => stranded[earlier].writes.has(row)) { continue }
-    if classes[earlier] is :conflicting or rests_on_conflict(stranded, classes, earlier) {
+    if classes[earlier] is :conflicting | :dropped
+        or rests_on_conflict(stranded, classes, earlier) {
       return true
     }
   }
@@ -57,12 +71,13 @@ fn rests_on_conflict(stranded: [Entry], classes: [Class], at: Int) -> Bool {
   false
 }
 
-fn expected_class(stranded: [Entry], later: [Entry], classes: [Class]) -> Class {
+fn expected_class(stranded: [Entry], later: [Entry], choices: [Choice], classes: [Class]) -> Class {
   at = classes.size
   entry = stranded[at]
-  if stranded[..at].any(other => same_request(entry, other)) { return :conflicting }
-  if later.any(other => same_request(entry, other)) { return :repeated }
-  if rests_on_conflict(stranded, classes, at) { return :conflicting }
+  is_reused = stranded[..at].any(other => same_request(entry, other))
+  if not is_reused and later.any(other => same_request(entry, other)) { return :repeated }
+  if choices[at] is :drop { return :dropped }
+  if is_reused or rests_on_conflict(stranded, classes, at) { return :conflicting }
 
   for row in rows_of(entry) {
     var start = 0, is_different = false
@@ -85,10 +100,13 @@ fn expected_class(stranded: [Entry], later: [Entry], classes: [Class]) -> Class 
 }
 
 test "the verdicts match a slow model" (seed: u64) {
-  for_many_failovers(seed, (stranded, later) => {
+  for_many_failovers(seed, (stranded, later, choices) => {
     var expected = List<Class>()
-    for _ in stranded { expected.push(expected_class(stranded, later, expected)) }
-    expect classify(stranded, later).map(verdict => class_of(verdict)) == expected
+    for _ in stranded {
+      expected.push(expected_class(stranded, later, choices, expected))
+    }
+
+    expect classify(stranded, later, choices).map(verdict => class_of(verdict)) == expected
   })
 }
 
@@ -103,11 +121,11 @@ fn Database.apply(edit self, entry: Entry) {
 test "a replayed transaction finds its rows as they were, and its request not yet done" (
   seed: u64,
 ) {
-  for_many_failovers(seed, (stranded, later) => {
+  for_many_failovers(seed, (stranded, later, choices) => {
     var old_leader = Database {}, new_leader = Database {}
     for entry in later { new_leader.apply(entry) }
 
-    for at, verdict in classify(stranded, later) {
+    for at, verdict in classify(stranded, later, choices) {
       entry = stranded[at]
       if verdict is :recoverable {
         expect rows_of(entry).all(row => new_leader.values.get(row) == old_leader.values.get(row))

@@ -1,6 +1,7 @@
 // The review plan, as it's written in JSON.
 import json { Json, RawJson }
 import ./classify { Conflict, Verdict, classify }
+import ./decisions { Choice }
 import ./fork { Fork, Search }
 import ./log { Entry, Position, Row }
 import ./plan_rules
@@ -24,7 +25,7 @@ pub Examined is Json { writes_null = true }
 
 pub data SharedEntry is Json { position: Position, hash: Text }
 
-pub type Class = repeated | recoverable | conflicting
+pub type Class = repeated | recoverable | conflicting | dropped
 
 // One stranded transaction, with all that's needed to replay it.
 pub data Item is Json {
@@ -60,6 +61,11 @@ fn reason_for(conflict: Conflict) -> Reason {
       row,
       old_position,
     }
+    :depends_on_dropped(row, old_position) => Reason {
+      cause: "depends_on_dropped",
+      row,
+      old_position,
+    }
     :retried_differently(row, old_position) => Reason {
       cause: "retried_differently",
       row,
@@ -73,6 +79,7 @@ table class_of(verdict: Verdict) -> Class {
   :repeated(_, _) => :repeated
   :recoverable    => :recoverable
   :conflicting(_) => :conflicting
+  :dropped        => :dropped
 }
 
 fn retry_for(entry: Entry, verdict: Verdict, later: [Entry]) -> Retry? {
@@ -109,11 +116,13 @@ fn item_for(entry: Entry, verdict: Verdict, later: [Entry]) -> Item {
   }
 }
 
+fn undecided(fork: Fork) -> List<Choice> { List.filled(fork.stranded.size, Choice.undecided) }
+
 fn items_for(fork: Fork) -> List<Item> {
-  claim plan_rules.shows_all(result, fork, classify(fork.stranded, fork.later))
+  claim plan_rules.shows_all(result, fork, classify(fork.stranded, fork.later, undecided(fork)))
 
   var items = List<Item>()
-  verdicts = classify(fork.stranded, fork.later)
+  verdicts = classify(fork.stranded, fork.later, undecided(fork))
   for at, verdict in verdicts { items.push(item_for(fork.stranded[at], verdict, fork.later)) }
 
   items
@@ -124,9 +133,12 @@ fn summarize(shared: Position, items: [Item]) -> Text {
     return "Nothing is stranded: the new leader has the old one's last entry."
   }
 
-  counts = Class.all.map(
-    class => "{items.count(item => item.verdict == class).with_commas()} {class.name}"
-  )
+  var counts = List<Text>()
+  for class in Class.all {
+    count = items.count(item => item.verdict == class)
+    if count > 0 or class is not :dropped { counts.push("{count.with_commas()} {class.name}") }
+  }
+
   "{items.size.with_noun("transaction", "transactions")} stranded after position {shared}: {counts.join(", ")}."
 }
 
@@ -161,7 +173,7 @@ pub fn make_plan(take search: Search, old_server: Str, new_server: Str) -> Plan 
   // Each item is the old leader's own transaction, with the verdict that `classify` gives it.
   claim if (old search).into_fork() returns some(fork) {
     result.stranded is some(items)
-      and plan_rules.shows_all(items, fork, classify(fork.stranded, fork.later))
+      and plan_rules.shows_all(items, fork, classify(fork.stranded, fork.later, undecided(fork)))
   }
 
   var plan = Plan {

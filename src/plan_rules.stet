@@ -31,6 +31,7 @@ pub spec fn shows_writes(writes: Map<Row, RawJson>, entry: Entry) -> Bool {
 pub spec fn shows_verdict(item: Item, entry: Entry, verdict: Verdict, later: [Entry]) -> Bool {
   match verdict {
     :recoverable => item.verdict is :recoverable and item.retry is none and item.conflicts is none
+    :dropped => item.verdict is :dropped and item.retry is none and item.conflicts is none
     :repeated(at, depends_on_conflict) => item.verdict is :repeated
       and item.conflicts is none
       and item.retry is some(retry)
@@ -55,6 +56,7 @@ spec fn shows_conflict(reason: Reason, conflict: Conflict) -> Bool {
     :written_since(row, position) => says(reason, "written_since", row, none, position)
     :read_since(row, position) => says(reason, "read_since", row, none, position)
     :depends_on_conflict(row, position) => says(reason, "depends_on_conflict", row, position, none)
+    :depends_on_dropped(row, position) => says(reason, "depends_on_dropped", row, position, none)
     :retried_differently(row, position) => says(reason, "retried_differently", row, position, none)
     :request_reused(position) => says(reason, "request_reused", none, position, none)
   }

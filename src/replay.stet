@@ -1,6 +1,7 @@
 // What people rely on when they replay the recoverable transactions. Only the prover uses this. It
 // speaks of what the rows hold, and not of the rules that give the verdicts.
 import ./classify { Verdict, classify }
+import ./decisions { Choice }
 import ./log { Entry, Row }
 import ./rules
 
@@ -27,20 +28,29 @@ spec fn replayed_contents(
 }
 
 // When its turn comes, a recoverable transaction finds each of its rows as it did the first time.
-pub proof fn finds_its_rows_as_they_were(stranded: [Entry], later: [Entry], at: Size, row: Row) {
-  require at < stranded.size, rules.touches(stranded[at], row)
-  claim if classify(stranded, later) returns verdicts and verdicts[at] is :recoverable {
+pub proof fn finds_its_rows_as_they_were(
+  stranded: [Entry],
+  later: [Entry],
+  choices: [Choice],
+  at: Size,
+  row: Row,
+) {
+  require choices.size == stranded.size, at < stranded.size, rules.touches(stranded[at], row)
+  claim if classify(stranded, later, choices) returns verdicts and verdicts[at] is :recoverable {
     replayed_contents(stranded, later, verdicts[..at], row) == contents(stranded[..at], row)
   }
 
-  verdicts = classify(stranded, later)
-  if verdicts[at] is :recoverable { row_is_as_it_was(stranded, later, verdicts, at, row) }
+  verdicts = classify(stranded, later, choices)
+  if verdicts[at] is :recoverable {
+    row_is_as_it_was(stranded, later, choices, verdicts, at, row)
+  }
 }
 
 // No request is replayed twice, or replayed after the new leader has carried it out.
-pub proof fn no_request_runs_twice(stranded: [Entry], later: [Entry], at: Size) {
-  require at < stranded.size
-  claim if classify(stranded, later)[at] is :recoverable and stranded[at].request is some(request) {
+pub proof fn no_request_runs_twice(stranded: [Entry], later: [Entry], choices: [Choice], at: Size) {
+  require choices.size == stranded.size, at < stranded.size
+  claim if classify(stranded, later, choices)[at] is :recoverable
+      and stranded[at].request is some(request) {
     every other in later + stranded[..at] { other.request != request }
   }
 }
@@ -51,13 +61,14 @@ pub proof fn no_request_runs_twice(stranded: [Entry], later: [Entry], at: Size) 
 proof fn row_is_as_it_was(
   stranded: [Entry],
   later: [Entry],
+  choices: [Choice],
   verdicts: [Verdict],
   at: Int,
   row: Row,
 ) {
   require 0 <= at < stranded.size, verdicts.size == stranded.size
   require every each, verdict in verdicts {
-    rules.all_hold(stranded, later, verdicts[..each], verdict)
+    rules.all_hold(stranded, later, choices, verdicts[..each], verdict)
   }
 
   require verdicts[at] is :recoverable, rules.touches(stranded[at], row)

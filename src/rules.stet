@@ -3,16 +3,19 @@
 // In each rule, `before` has the verdicts of the first stranded transactions, and the one that's
 // being judged is the next.
 import ./classify { Conflict, Verdict, classify }
+import ./decisions { Choice }
 import ./log { Entry, Row }
 
 pub spec fn all_hold(
   stranded: [Entry],
   later: [Entry],
+  choices: [Choice],
   before: [Verdict],
   verdict: Verdict,
 ) -> Bool {
   spreads_conflicts(stranded, before, verdict)
     and recognizes_retries(stranded, later, before, verdict)
+    and obeys_drop(choices, before, verdict)
     and spares_later_work(stranded, later, before, verdict)
     and has_cause(stranded, later, before, verdict)
     and explains_conflict(stranded, later, before, verdict)
@@ -32,7 +35,7 @@ pub spec fn depends_on(entry: Entry, earlier: Entry) -> Bool {
 }
 
 pub spec fn is_held_back(verdict: Verdict) -> Bool {
-  verdict is :conflicting(_) | :repeated(_, true)
+  verdict is :conflicting(_) | :dropped | :repeated(_, true)
 }
 
 // What depends on a transaction that's held back is held back too, and no other repeated one is.
@@ -60,7 +63,7 @@ pub spec fn is_retry(stranded: [Entry], later: [Entry], at: Int, retry: Int) -> 
     and every other in 0..retry { not same_request(entry, later[other]) }
 }
 
-// A transaction is repeated if it has a retry. One whose request is reused conflicts.
+// A transaction is repeated if it has a retry. One whose request is reused isn't replayed.
 pub spec fn recognizes_retries(
   stranded: [Entry],
   later: [Entry],
@@ -72,8 +75,13 @@ pub spec fn recognizes_retries(
   match verdict {
     :repeated(retry, _) => is_retry(stranded, later, before.size, retry)
     :recoverable => not is_reused(stranded, before.size) and not is_retried
-    :conflicting(_) => is_reused(stranded, before.size) or not is_retried
+    :conflicting(_) | :dropped => is_reused(stranded, before.size) or not is_retried
   }
+}
+
+// A transaction is dropped just when that was decided, unless it's repeated.
+pub spec fn obeys_drop(choices: [Choice], before: [Verdict], verdict: Verdict) -> Bool {
+  verdict is :repeated(_, _) or (verdict is :dropped) == (choices.get(before.size) is some(:drop))
 }
 
 // Whether replaying `entry` would ignore, overwrite or undermine what `other` did with this row.
@@ -164,7 +172,12 @@ pub spec fn is_true(
     :depends_on_conflict(row, position) => any earlier, verdict in before {
       stranded[earlier].position == position
         and stranded[earlier].writes.has(row)
-        and is_held_back(verdict)
+        and verdict is :conflicting(_) | :repeated(_, true)
+    }
+    :depends_on_dropped(row, position) => any earlier, verdict in before {
+      stranded[earlier].position == position
+        and stranded[earlier].writes.has(row)
+        and verdict is :dropped
     }
     :retried_differently(row, position) => any earlier, verdict in before {
       stranded[earlier].position == position
@@ -184,6 +197,7 @@ pub spec fn row_of(conflict: Conflict) -> Row? {
     :written_since(row, _)
       | :read_since(row, _)
       | :depends_on_conflict(row, _)
+      | :depends_on_dropped(row, _)
       | :retried_differently(row, _) => row
     :request_reused(_) => none
   }
@@ -214,15 +228,20 @@ pub spec fn is_chain(stranded: [Entry], chain: [Size]) -> Bool {
   }
 }
 
-// However long a chain of dependencies is, nothing on it after a conflict is recoverable.
-pub proof fn no_chain_recovers(stranded: [Entry], later: [Entry], chain: [Size]) {
-  require is_chain(stranded, chain), chain.size > 0
-  claim if classify(stranded, later)[chain[0]] is :conflicting(_) {
-    every at in chain { classify(stranded, later)[at] is not :recoverable }
+// However long a chain of dependencies is, nothing on it after a conflict or a drop is recoverable.
+pub proof fn no_chain_recovers(
+  stranded: [Entry],
+  later: [Entry],
+  choices: [Choice],
+  chain: [Size],
+) {
+  require choices.size == stranded.size, is_chain(stranded, chain), chain.size > 0
+  claim if classify(stranded, later, choices)[chain[0]] is :conflicting(_) | :dropped {
+    every at in chain { classify(stranded, later, choices)[at] is not :recoverable }
   }
 
-  verdicts = classify(stranded, later)
-  if verdicts[chain[0]] is :conflicting(_) {
+  verdicts = classify(stranded, later, choices)
+  if verdicts[chain[0]] is :conflicting(_) | :dropped {
     chain_is_held_back(stranded, verdicts, chain, chain.size - 1)
   }
 }
