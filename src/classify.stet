@@ -1,8 +1,8 @@
 // Decides which stranded transactions still apply on the new leader.
-import ./decisions { Choice }
+import ./decisions { Choice, are_in_range }
 import ./later_work { LaterWork, lists_last_writes, note_writes }
 import ./log { Entry, Position, Row }
-import ./retries { Match, is_match, match_all }
+import ./retries { Match, find_retries_at_risk, is_match, lists_retries_at_risk, match_all }
 import ./rules
 
 // Why a transaction can't be replayed, with the position of the other one that's involved.
@@ -13,6 +13,7 @@ pub type Conflict =
   | depends_on_dropped(row: Row, old_position: Position)
   | retried_differently(row: Row, old_position: Position)
   | request_reused(old_position: Position)
+  | done_twice(new_position: Position)
 
 // `retry` is an index into the new leader's later work.
 pub type Verdict =
@@ -32,6 +33,7 @@ type Review {
   later: LaterWork,
   choices: [Choice],
   matches: List<Match>,
+  retries_at_risk: List<Map<Row, Size>>,
   verdicts: List<Verdict> = [],
   last_writers: Map<Row, Size> = Map(),
 
@@ -42,7 +44,11 @@ type Review {
   claim @verdicts.size <= @stranded.size
   claim lists_last_writes(@last_writers, @stranded[..@verdicts.size])
   claim @choices.size == @stranded.size and @matches.size == @stranded.size
-  claim every at, found in @matches { is_match(@stranded, @later.entries, at, found) }
+  claim every at, found in @matches { is_match(@stranded, @later.entries, @choices, at, found) }
+  claim @retries_at_risk.size == @stranded.size
+  claim every at, index in @retries_at_risk {
+    lists_retries_at_risk(@stranded, @later.entries, @matches, at, index)
+  }
   claim every at, verdict in @verdicts {
     rules.all_hold(@stranded, @later.entries, @choices, @verdicts[..at], verdict)
   }
@@ -58,17 +64,17 @@ fn Review.conflict_on(self, row: Str, is_written: Bool) -> Conflict? {
   claim if @stranded.get(@verdicts.size) is some(entry)
       and rules.touches(entry, row)
       and entry.writes.has(row) == is_written {
-    (result is none) == rules.is_clear(@stranded, @later.entries, @verdicts, row)
+    (result is none) == rules.is_clear(@stranded, @later.entries, @choices, @verdicts, row)
   }
 
   claim if result is some(conflict) { rules.row_of(conflict) == row }
   claim if result is some(conflict)
       and @stranded.get(@verdicts.size) is some(entry)
       and entry.writes.has(row) == is_written {
-    rules.is_true(@stranded, @later.entries, @verdicts, conflict)
+    rules.is_true(@stranded, @later.entries, @choices, @verdicts, conflict)
   }
 
-  source = @last_writers.get(row) else return clash(@later, 0, row, is_written)
+  source = @last_writers.get(row) else return @clash(row, is_written, restored_by: none)
   writer = @stranded[source]
   match @verdicts[source] {
     :conflicting(_) | :repeated(_, true) => :depends_on_conflict(row, writer.position)
@@ -76,21 +82,28 @@ fn Review.conflict_on(self, row: Str, is_written: Bool) -> Conflict? {
     :recoverable => none  // That one was cleared to write the row, and is replayed first.
     :repeated(retry, false) => {
       if not @is_restored[row] { return :retried_differently(row, writer.position) }
-
-      // The retry left the row as it was on the old leader, so only the work after that counts.
-      clash(@later, retry + 1, row, is_written)
+      @clash(row, is_written, restored_by: retry)
     }
   }
 }
 
-// Looks at the new leader's work from index `start` on.
-fn clash(later: LaterWork, start: Int, row: Str, is_written: Bool) -> Conflict? {
-  if later.last_write(row) is some(at) and at >= start {
-    return :written_since(row, later.entries[at].position)
+// Looks at the new leader's work on a row. If the retry `restored_by` left the row as it was on the
+// old leader, only the work after that counts.
+fn Review.clash(self, row: Str, is_written: Bool, restored_by: Size?) -> Conflict? {
+  start = if restored_by is some(retry) { retry + 1 } else { 0 }
+  if @later.last_write(row) is some(at) and at >= start {
+    return :written_since(row, @later.entries[at].position)
   }
 
-  if is_written and later.last_read(row) is some(at) and at >= start {
-    return :read_since(row, later.entries[at].position)
+  if not is_written { return none }
+
+  // A later transaction's retry counts even if it's the entry that restored the row.
+  if @retries_at_risk[@verdicts.size].get(row) is some(at) and at >= (restored_by else 0) {
+    return :written_since(row, @later.entries[at].position)
+  }
+
+  if @later.last_read(row) is some(at) and at >= start {
+    return :read_since(row, @later.entries[at].position)
   }
 
   none
@@ -171,6 +184,7 @@ fn Review.judge(self, entry: Entry) -> Verdict {
     :retried(retry) => :repeated(retry, @depends_on_conflict(entry))
     _ if @choices[@verdicts.size] is :drop => :dropped
     :reused(earlier) => :conflicting([:request_reused(@stranded[earlier].position)])
+    :done_twice(other) => :conflicting([:done_twice(@later.entries[other].position)])
     :unmatched => {
       conflicts = @conflicts(entry)
       if conflicts.is_empty() { :recoverable } else { :conflicting(conflicts) }
@@ -205,15 +219,16 @@ fn Review.judge_next(edit self) {
 
 // Returns a verdict for each of `stranded`. Both logs begin after the shared entry, oldest first.
 pub fn classify(stranded: [Entry], later: [Entry], choices: [Choice]) -> List<Verdict> {
-  require choices.size == stranded.size
+  proved require are_in_range(choices, stranded, later)
   claim result.size == stranded.size
   claim every at, verdict in result {
     rules.all_hold(stranded, later, choices, result[..at], verdict)
   }
 
   work = LaterWork(later)
-  matches = match_all(stranded, work)
-  var review = Review { stranded, later: work, choices, matches }
+  matches = match_all(stranded, work, choices)
+  retries_at_risk = find_retries_at_risk(stranded, later, matches)
+  var review = Review { stranded, later: work, choices, matches, retries_at_risk }
   while review.verdicts.size < stranded.size { review.judge_next() }
   review.verdicts
 }

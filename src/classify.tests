@@ -120,3 +120,48 @@ test "either use of a request can be dropped, and dropping the first doesn't fre
   expect verdicts(stranded, ["#pay a=1"], [:undecided, :drop]) == [:repeated(0, false), :dropped]
   expect verdicts(stranded, [], [:drop]) == [:dropped, :conflicting([:request_reused(1)])]
 }
+
+// ## Work that was redone by hand
+
+test "the entry that redid a transaction is its retry" {
+  stranded = [each("#p a=1", "a=1"), "a c=1"]
+  expect verdicts(stranded, [each("a=1", "#p a=1", "#fix a=1")], [:redone(0)])
+    == [:repeated(0, false), :recoverable]
+  expect verdicts(stranded, ["a=5"], [:redone(0)])
+    == [:repeated(0, false), :conflicting([:retried_differently("a", 1)])]
+  expect verdicts(stranded, ["a=1", "a=1"], [:redone(0)])
+    == [:repeated(0, false), :conflicting([:written_since("a", 2)])]
+}
+
+test "a redone transaction is repeated even if its request is reused" {
+  expect verdicts(["#p a=1", "#p b=1", "#p c=1"], ["b=1"], [:undecided, :redone(0)])
+    == [:recoverable, :repeated(0, false), :conflicting([:request_reused(2)])]
+}
+
+test "a redone transaction conflicts if another entry has its request" {
+  expect verdicts(["#p a=1", "a c=1"], ["a=1", "#p a=1"], [:redone(0)])
+    == [:conflicting([:done_twice(2)]), :conflicting([:depends_on_conflict("a", 1)])]
+}
+
+test "the first other entry with the request is named" {
+  (retry, position) = each((0, 2), (1, 3), (2, 2), (3, 2))
+  expect verdicts(["#p a=1"], ["a=1", "#p", "#p", "#p"], [:redone(retry)])
+    == [:conflicting([:done_twice(position)])]
+}
+
+test "work between two transactions that share a retry can read its row, but not overwrite it" {
+  choices: List<Choice> = [:redone(0), :undecided, :redone(0)]
+  expect verdicts(["a=1", "a b=1", "a=1", "a c=1"], ["#fix a=1"], choices)
+    == [:repeated(0, false), :recoverable, :repeated(0, false), :recoverable]
+  expect verdicts(["a=1", "a=2", "a=1", "a c=1"], ["#fix a=1"], choices) == [
+    :repeated(0, false),
+    :conflicting([:written_since("a", 1)]),
+    :repeated(0, true),
+    :conflicting([:depends_on_conflict("a", 3)]),
+  ]
+}
+
+test "work after the transactions that share a retry can overwrite it" {
+  expect verdicts(["a=1", "a=2", "a=3"], ["a=2"], [:redone(0), :redone(0)])
+    == [:repeated(0, false), :repeated(0, false), :recoverable]
+}

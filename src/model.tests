@@ -18,8 +18,12 @@ fn random_words(edit rng: random.Rng) -> Text {
   words
 }
 
-fn random_choice(edit rng: random.Rng) -> Choice {
-  if rng.below(10) == 0 { :drop } else { :undecided }
+fn random_choice(edit rng: random.Rng, later_size: Size) -> Choice {
+  match rng.below(10) {
+    0 => :drop
+    1..=3 if later_size > 0 => :redone(rng.below(later_size))
+    else => :undecided
+  }
 }
 
 // About half of the new leader's transactions are copies of stranded ones. Each failover is checked
@@ -39,7 +43,7 @@ fn for_many_failovers(seed: u64, check: fn([Entry], [Entry], [Choice])) {
     var choices = List.filled(stranded.size, Choice.undecided)
     for _ in 0..5 {
       check(old_log, new_log, choices)
-      for edit choice in choices { choice = random_choice(edit rng) }
+      for edit choice in choices { choice = random_choice(edit rng, later.size) }
     }
   }
 }
@@ -71,11 +75,23 @@ fn rests_on_conflict(stranded: [Entry], classes: [Class], at: Int) -> Bool {
   false
 }
 
+fn retry_of(stranded: [Entry], later: [Entry], choices: [Choice], at: Int) -> Size? {
+  entry = stranded[at]
+  if choices[at] is :redone(retry) {
+    others = later[..retry] + later[retry + 1..]
+    return if others.any(other => same_request(entry, other)) { none } else { retry }
+  }
+
+  if stranded[..at].any(other => same_request(entry, other)) { return none }
+  later.find_where(other => same_request(entry, other))
+}
+
 fn expected_class(stranded: [Entry], later: [Entry], choices: [Choice], classes: [Class]) -> Class {
   at = classes.size
   entry = stranded[at]
   is_reused = stranded[..at].any(other => same_request(entry, other))
-  if not is_reused and later.any(other => same_request(entry, other)) { return :repeated }
+  if retry_of(stranded, later, choices, at) is not none { return :repeated }
+  if choices[at] is :redone(_) { return :conflicting }
   if choices[at] is :drop { return :dropped }
   if is_reused or rests_on_conflict(stranded, classes, at) { return :conflicting }
 
@@ -83,7 +99,7 @@ fn expected_class(stranded: [Entry], later: [Entry], choices: [Choice], classes:
     var start = 0, is_different = false
     for earlier, writer in stranded[..at] {
       if classes[earlier] is not :repeated or not writer.writes.has(row) { continue }
-      retry = later.find_where(other => same_request(writer, other)) else panic("it's repeated")
+      retry = retry_of(stranded, later, choices, earlier) else panic("it's repeated")
       is_different = later[retry].writes.get(row) != writer.writes.get(row)
       start = retry + 1
     }
@@ -91,6 +107,13 @@ fn expected_class(stranded: [Entry], later: [Entry], choices: [Choice], classes:
     if is_different { return :conflicting }
     for other in later[start..] {
       if other.writes.has(row) or (entry.writes.has(row) and other.reads.has(row)) {
+        return :conflicting
+      }
+    }
+
+    for original in at + 1..stranded.size {
+      retry = retry_of(stranded, later, choices, original) else continue
+      if entry.writes.has(row) and later[retry].writes.has(row) and retry >= start - 1 {
         return :conflicting
       }
     }

@@ -71,6 +71,7 @@ fn reason_for(conflict: Conflict) -> Reason {
       row,
       old_position,
     }
+    :done_twice(new_position) => Reason { cause: "done_twice", new_position }
     :request_reused(old_position) => Reason { cause: "request_reused", old_position }
   }
 }

@@ -58,6 +58,7 @@ spec fn shows_conflict(reason: Reason, conflict: Conflict) -> Bool {
     :depends_on_conflict(row, position) => says(reason, "depends_on_conflict", row, position, none)
     :depends_on_dropped(row, position) => says(reason, "depends_on_dropped", row, position, none)
     :retried_differently(row, position) => says(reason, "retried_differently", row, position, none)
+    :done_twice(position) => says(reason, "done_twice", none, none, position)
     :request_reused(position) => says(reason, "request_reused", none, position, none)
   }
 }

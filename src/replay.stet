@@ -1,7 +1,7 @@
 // What people rely on when they replay the recoverable transactions. Only the prover uses this. It
 // speaks of what the rows hold, and not of the rules that give the verdicts.
 import ./classify { Verdict, classify }
-import ./decisions { Choice }
+import ./decisions { Choice, are_in_range }
 import ./log { Entry, Row }
 import ./rules
 
@@ -35,7 +35,9 @@ pub proof fn finds_its_rows_as_they_were(
   at: Size,
   row: Row,
 ) {
-  require choices.size == stranded.size, at < stranded.size, rules.touches(stranded[at], row)
+  require are_in_range(choices, stranded, later),
+    at < stranded.size,
+    rules.touches(stranded[at], row)
   claim if classify(stranded, later, choices) returns verdicts and verdicts[at] is :recoverable {
     replayed_contents(stranded, later, verdicts[..at], row) == contents(stranded[..at], row)
   }
@@ -48,7 +50,7 @@ pub proof fn finds_its_rows_as_they_were(
 
 // No request is replayed twice, or replayed after the new leader has carried it out.
 pub proof fn no_request_runs_twice(stranded: [Entry], later: [Entry], choices: [Choice], at: Size) {
-  require choices.size == stranded.size, at < stranded.size
+  require are_in_range(choices, stranded, later), at < stranded.size
   claim if classify(stranded, later, choices)[at] is :recoverable
       and stranded[at].request is some(request) {
     every other in later + stranded[..at] { other.request != request }
@@ -74,7 +76,7 @@ proof fn row_is_as_it_was(
   require verdicts[at] is :recoverable, rules.touches(stranded[at], row)
   claim replayed_contents(stranded, later, verdicts[..at], row) == contents(stranded[..at], row)
 
-  prove rules.is_clear(stranded, later, verdicts[..at], row)
+  prove rules.is_clear(stranded, later, choices, verdicts[..at], row)
 
   if stranded[..at].find_last_where(entry => entry.writes.has(row)) is some(writer) {
     last_write_stays(stranded[..at], row, writer + 1)
@@ -85,7 +87,7 @@ proof fn row_is_as_it_was(
         not (verdicts[earlier] is :recoverable and stranded[earlier].writes.has(row))
       } by {
         if verdicts[earlier] is :recoverable and stranded[earlier].writes.has(row) {
-          prove rules.is_clear(stranded, later, verdicts[..earlier], row)
+          prove rules.is_clear(stranded, later, choices, verdicts[..earlier], row)
         }
       }
 

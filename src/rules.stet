@@ -3,7 +3,7 @@
 // In each rule, `before` has the verdicts of the first stranded transactions, and the one that's
 // being judged is the next.
 import ./classify { Conflict, Verdict, classify }
-import ./decisions { Choice }
+import ./decisions { Choice, are_in_range }
 import ./log { Entry, Row }
 
 pub spec fn all_hold(
@@ -14,11 +14,11 @@ pub spec fn all_hold(
   verdict: Verdict,
 ) -> Bool {
   spreads_conflicts(stranded, before, verdict)
-    and recognizes_retries(stranded, later, before, verdict)
+    and recognizes_retries(stranded, later, choices, before, verdict)
     and obeys_drop(choices, before, verdict)
-    and spares_later_work(stranded, later, before, verdict)
-    and has_cause(stranded, later, before, verdict)
-    and explains_conflict(stranded, later, before, verdict)
+    and spares_later_work(stranded, later, choices, before, verdict)
+    and has_cause(stranded, later, choices, before, verdict)
+    and explains_conflict(stranded, later, choices, before, verdict)
 }
 
 pub spec fn touches(entry: Entry, row: Row) -> Bool {
@@ -48,34 +48,90 @@ pub spec fn spreads_conflicts(stranded: [Entry], before: [Verdict], verdict: Ver
   if rests_on_conflict { is_held_back(verdict) } else { verdict is not :repeated(_, true) }
 }
 
-pub spec fn is_reused(stranded: [Entry], at: Int) -> Bool {
+// Whether an earlier stranded transaction has the same request. That's ignored if this one is
+// redone.
+pub spec fn is_reused(stranded: [Entry], choices: [Choice], at: Int) -> Bool {
   stranded.get(at) is some(entry)
+    and choices.get(at) is not some(:redone(_))
     and any earlier in 0..at { same_request(entry, stranded[earlier]) }
 }
 
-// A transaction's retry is the new leader's first use of its request, unless it's the old leader's
-// second use of that request.
-pub spec fn is_retry(stranded: [Entry], later: [Entry], at: Int, retry: Int) -> Bool {
+// Whether the transaction was redone by one entry, and later[other] is another with its request.
+pub spec fn is_duplicate(
+  stranded: [Entry],
+  later: [Entry],
+  choices: [Choice],
+  at: Int,
+  other: Int,
+) -> Bool {
+  stranded.get(at) is some(entry)
+    and choices.get(at) is some(:redone(retry))
+    and 0 <= other < later.size
+    and other != retry
+    and same_request(entry, later[other])
+}
+
+pub spec fn is_first_duplicate(
+  stranded: [Entry],
+  later: [Entry],
+  choices: [Choice],
+  at: Int,
+  first: Int,
+) -> Bool {
+  is_duplicate(stranded, later, choices, at, first)
+    and every other in 0..first { not is_duplicate(stranded, later, choices, at, other) }
+}
+
+pub spec fn is_done_twice(stranded: [Entry], later: [Entry], choices: [Choice], at: Int) -> Bool {
+  any other in 0..later.size { is_duplicate(stranded, later, choices, at, other) }
+}
+
+// A redone transaction's retry is the entry that the reviewer named, unless it was done twice. Any
+// other's is the new leader's first use of its request, unless that request is reused.
+pub spec fn is_retry(
+  stranded: [Entry],
+  later: [Entry],
+  choices: [Choice],
+  at: Int,
+  retry: Int,
+) -> Bool {
   entry = stranded.get(at) else return false
-  0 <= retry < later.size
-    and not is_reused(stranded, at)
-    and same_request(entry, later[retry])
+  candidate = later.get(retry) else return false
+  if choices.get(at) is some(:redone(named)) {
+    return retry == named and not is_done_twice(stranded, later, choices, at)
+  }
+
+  not is_reused(stranded, choices, at)
+    and same_request(entry, candidate)
     and every other in 0..retry { not same_request(entry, later[other]) }
+}
+
+// Whether the transaction can't be replayed because of its request, whatever its rows hold.
+pub spec fn has_request_conflict(
+  stranded: [Entry],
+  later: [Entry],
+  choices: [Choice],
+  at: Int,
+) -> Bool {
+  is_reused(stranded, choices, at) or is_done_twice(stranded, later, choices, at)
 }
 
 // A transaction is repeated if it has a retry. One whose request is reused isn't replayed.
 pub spec fn recognizes_retries(
   stranded: [Entry],
   later: [Entry],
+  choices: [Choice],
   before: [Verdict],
   verdict: Verdict,
 ) -> Bool {
   entry = stranded.get(before.size) else return false
-  is_retried = any other in later { same_request(entry, other) }
+  is_retried = choices.get(before.size) is some(:redone(_))
+    or any other in later { same_request(entry, other) }
   match verdict {
-    :repeated(retry, _) => is_retry(stranded, later, before.size, retry)
-    :recoverable => not is_reused(stranded, before.size) and not is_retried
-    :conflicting(_) | :dropped => is_reused(stranded, before.size) or not is_retried
+    :repeated(retry, _) => is_retry(stranded, later, choices, before.size, retry)
+    :recoverable => not is_reused(stranded, choices, before.size) and not is_retried
+    :conflicting(_) | :dropped =>
+      has_request_conflict(stranded, later, choices, before.size) or not is_retried
   }
 }
 
@@ -117,9 +173,45 @@ pub spec fn is_quiet_from(later: [Entry], start: Int, entry: Entry, row: Row) ->
   }
 }
 
+// Whether stranded[at] and later[retry] both wrote this row, and that's a later transaction's
+// retry.
+pub spec fn would_undo(
+  stranded: [Entry],
+  later: [Entry],
+  choices: [Choice],
+  at: Int,
+  retry: Int,
+  row: Row,
+) -> Bool {
+  0 <= at < stranded.size
+    and stranded[at].writes.has(row)
+    and 0 <= retry < later.size
+    and later[retry].writes.has(row)
+    and any original in at + 1..stranded.size {
+      is_retry(stranded, later, choices, original, retry)
+    }
+}
+
+pub spec fn spares_retries_from(
+  stranded: [Entry],
+  later: [Entry],
+  choices: [Choice],
+  at: Int,
+  start: Int,
+  row: Row,
+) -> Bool {
+  every retry in start..later.size { not would_undo(stranded, later, choices, at, retry, row) }
+}
+
 // Whether the transaction can be replayed, as far as this row goes. If it builds on a write that
 // won't be replayed, that write's own retry has to have left the same contents.
-pub spec fn is_clear(stranded: [Entry], later: [Entry], before: [Verdict], row: Row) -> Bool {
+pub spec fn is_clear(
+  stranded: [Entry],
+  later: [Entry],
+  choices: [Choice],
+  before: [Verdict],
+  row: Row,
+) -> Bool {
   entry = stranded.get(before.size) else return false
   writer =
     last_unreplayed_writer(stranded, before, row) else return is_quiet_from(later, 0, entry, row)
@@ -127,38 +219,44 @@ pub spec fn is_clear(stranded: [Entry], later: [Entry], before: [Verdict], row: 
     and retry < later.size
     and later[retry].wrote(row) == stranded[writer].wrote(row)
     and is_quiet_from(later, retry + 1, entry, row)
+    and spares_retries_from(stranded, later, choices, before.size, retry, row)
 }
 
 // Each row of a recoverable transaction is clear.
 pub spec fn spares_later_work(
   stranded: [Entry],
   later: [Entry],
+  choices: [Choice],
   before: [Verdict],
   verdict: Verdict,
 ) -> Bool {
   entry = stranded.get(before.size) else return false
   verdict is not :recoverable or every row: Row {
-    if touches(entry, row) { is_clear(stranded, later, before, row) }
+    if touches(entry, row) { is_clear(stranded, later, choices, before, row) }
   }
 }
 
-// Nothing conflicts without a reused request or a row that isn't clear.
+// Nothing conflicts except for its request, or for a row that isn't clear.
 pub spec fn has_cause(
   stranded: [Entry],
   later: [Entry],
+  choices: [Choice],
   before: [Verdict],
   verdict: Verdict,
 ) -> Bool {
   entry = stranded.get(before.size) else return false
-  verdict is not :conflicting(_) or is_reused(stranded, before.size) or any row: Row {
-    touches(entry, row) and not is_clear(stranded, later, before, row)
-  }
+  verdict is not :conflicting(_)
+    or has_request_conflict(stranded, later, choices, before.size)
+    or any row: Row {
+      touches(entry, row) and not is_clear(stranded, later, choices, before, row)
+    }
 }
 
 // Whether the transaction that this conflict names did what it says.
 pub spec fn is_true(
   stranded: [Entry],
   later: [Entry],
+  choices: [Choice],
   before: [Verdict],
   conflict: Conflict,
 ) -> Bool {
@@ -186,6 +284,9 @@ pub spec fn is_true(
         and retry < later.size
         and later[retry].wrote(row) != stranded[earlier].wrote(row)
     }
+    :done_twice(position) => any at, other in later {
+      other.position == position and is_first_duplicate(stranded, later, choices, before.size, at)
+    }
     :request_reused(position) => any earlier in 0..before.size {
       stranded[earlier].position == position and same_request(entry, stranded[earlier])
     }
@@ -199,25 +300,27 @@ pub spec fn row_of(conflict: Conflict) -> Row? {
       | :depends_on_conflict(row, _)
       | :depends_on_dropped(row, _)
       | :retried_differently(row, _) => row
-    :request_reused(_) => none
+    :request_reused(_) | :done_twice(_) => none
   }
 }
 
-// Each cause is true. A reused request is the only one. Otherwise they name just the rows that
-// aren't clear.
+// Each cause is true. A request that's reused or done twice is the only one. Otherwise they name
+// just the rows that aren't clear.
 pub spec fn explains_conflict(
   stranded: [Entry],
   later: [Entry],
+  choices: [Choice],
   before: [Verdict],
   verdict: Verdict,
 ) -> Bool {
   entry = stranded.get(before.size) else return false
   :conflicting(conflicts) = verdict else return true
-  (every conflict in conflicts { is_true(stranded, later, before, conflict) })
-    and is_reused(stranded, before.size) == (conflicts is [:request_reused(_)])
-    and (is_reused(stranded, before.size) or every row: Row {
+  (every conflict in conflicts { is_true(stranded, later, choices, before, conflict) })
+    and is_reused(stranded, choices, before.size) == (conflicts is [:request_reused(_)])
+    and is_done_twice(stranded, later, choices, before.size) == (conflicts is [:done_twice(_)])
+    and (has_request_conflict(stranded, later, choices, before.size) or every row: Row {
       (any conflict in conflicts { row_of(conflict) == row })
-        == (touches(entry, row) and not is_clear(stranded, later, before, row))
+        == (touches(entry, row) and not is_clear(stranded, later, choices, before, row))
     })
 }
 
@@ -235,7 +338,7 @@ pub proof fn no_chain_recovers(
   choices: [Choice],
   chain: [Size],
 ) {
-  require choices.size == stranded.size, is_chain(stranded, chain), chain.size > 0
+  require are_in_range(choices, stranded, later), is_chain(stranded, chain), chain.size > 0
   claim if classify(stranded, later, choices)[chain[0]] is :conflicting(_) | :dropped {
     every at in chain { classify(stranded, later, choices)[at] is not :recoverable }
   }
