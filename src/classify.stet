@@ -58,6 +58,11 @@ type Review {
     }
   }
 
+// Returns how many of the new leader's entries the next stranded transaction's approval excuses.
+fn Review.excused(self) -> Size {
+  if @choices[@verdicts.size] is :approve(seen) { seen } else { 0 }
+}
+
 // Returns what stops the next stranded transaction from reading this row, or from writing it.
 fn Review.conflict_on(self, row: Str, is_written: Bool) -> Conflict? {
   claim if @is_held_back(row) { result is not none }
@@ -81,8 +86,9 @@ fn Review.conflict_on(self, row: Str, is_written: Bool) -> Conflict? {
     :dropped => :depends_on_dropped(row, writer.position)
     :recoverable => none  // That one was cleared to write the row, and is replayed first.
     :repeated(retry, false) => {
-      if not @is_restored[row] { return :retried_differently(row, writer.position) }
-      @clash(row, is_written, restored_by: retry)
+      if @is_restored[row] { return @clash(row, is_written, restored_by: retry) }
+      if retry >= @excused() { return :retried_differently(row, writer.position) }
+      @clash(row, is_written, restored_by: none)
     }
   }
 }
@@ -90,14 +96,14 @@ fn Review.conflict_on(self, row: Str, is_written: Bool) -> Conflict? {
 // Looks at the new leader's work on a row. If the retry `restored_by` left the row as it was on the
 // old leader, only the work after that counts.
 fn Review.clash(self, row: Str, is_written: Bool, restored_by: Size?) -> Conflict? {
-  start = if restored_by is some(retry) { retry + 1 } else { 0 }
+  start = max(@excused(), if restored_by is some(retry) { retry + 1 } else { 0 })
   if @later.last_write(row) is some(at) and at >= start {
     return :written_since(row, @later.entries[at].position)
   }
 
   if not is_written { return none }
 
-  // A later transaction's retry counts even if it's the entry that restored the row.
+  // A later transaction's retry counts even if it was seen, or is the entry that restored the row.
   if @retries_at_risk[@verdicts.size].get(row) is some(at) and at >= (restored_by else 0) {
     return :written_since(row, @later.entries[at].position)
   }

@@ -165,3 +165,66 @@ test "work after the transactions that share a retry can overwrite it" {
   expect verdicts(["a=1", "a=2", "a=3"], ["a=2"], [:redone(0), :redone(0)])
     == [:repeated(0, false), :repeated(0, false), :recoverable]
 }
+
+// ## Approvals
+
+test "an approval excuses the work that was seen, and later transactions gain only its writes" {
+  expect verdicts(["#p b a=1", "a c=1", "b d=1", "a=2"], ["a a=9 b=9"], [:approve(1)])
+    == [:recoverable, :recoverable, :conflicting([:written_since("b", 1)]), :recoverable]
+}
+
+test "an approved transaction's causes name only the work that wasn't seen" {
+  expect verdicts(["b a=1"], ["a=9 b=9", "a"], [:approve(1)])
+    == [:conflicting([:read_since("a", 2)])]
+  expect verdicts(["b a=1"], ["a=9 b=9", "b=9"], [:approve(1)])
+    == [:conflicting([:written_since("b", 2)])]
+  expect verdicts(["a=1"], ["a=9"], [:approve(0)]) == [:conflicting([:written_since("a", 1)])]
+}
+
+test "an approval doesn't excuse a dependency or a request" {
+  expect verdicts(["a=1", "a"], ["a=9"], [:undecided, :approve(1)])[1]
+    == :conflicting([:depends_on_conflict("a", 1)])
+  expect verdicts(["a=1", "a"], ["a=9"], [:drop, :approve(1)])[1]
+    == :conflicting([:depends_on_dropped("a", 1)])
+  expect verdicts(["#p", "#p"], ["a=9"], [:undecided, :approve(1)])[1]
+    == :conflicting([:request_reused(1)])
+  expect verdicts(["#p a=1"], ["#p a=9"], [:approve(1)]) == [:repeated(0, false)]
+}
+
+test "an approval excuses a retry with another result only if it was seen" {
+  stranded = ["#p a=1", "a b=1", "a"]
+  later = ["z=1", each("#p a=5", "#p")]
+  different: Verdict = :conflicting([:retried_differently("a", 1)])
+  expect verdicts(stranded, later, [:undecided, :approve(1)])[1] == different
+  expect verdicts(stranded, later, [:undecided, :approve(2)])[1..] == [:recoverable, different]
+}
+
+test "an approval doesn't let a replay undo a later transaction's retry" {
+  // The cause names the retry, and not the newer write that's excused.
+  undoes: Verdict = :conflicting([:written_since("a", 1)])
+  stranded = ["a=1", each("#p a=2", "#p b=1")]
+  expect verdicts(
+    stranded,
+    ["#p a=2", "a=3"],
+    [:approve(2), each(Choice.undecided, Choice.drop)],
+  )[0] == undoes
+  expect verdicts(stranded, ["a=2", "a=3"], [:approve(2), :redone(0)])[0] == undoes
+  expect verdicts(["a=1", "a=2", "a=3"], ["a=3"], [:redone(0), :approve(1), :redone(0)])[1]
+    == undoes
+}
+
+test "the newest of the retries that a replay would undo is named" {
+  later = each(["#p a=2", "#q a=3"], ["#q a=3", "#p a=2"])
+  expect verdicts(["a=1", "#p a=2", "#q a=3"], later, [:approve(2)])[0]
+    == :conflicting([:written_since("a", 2)])
+}
+
+test "an approved replay may read what a later retry wrote, and overwrite an earlier one" {
+  expect verdicts(["a b=1", "#p b a=2"], ["#p b a=2"], [:approve(1)])[0] == :recoverable
+  expect verdicts(["#p a=1", "a=2"], ["#p a=5"], [:undecided, :approve(1)])[1] == :recoverable
+}
+
+test "a later retry isn't at risk once an earlier transaction's retry has restored the row" {
+  choices: List<Choice> = [:undecided, each(Choice.undecided, Choice.approve(2))]
+  expect verdicts(["#p a=1", "a=2", "#q a=3"], ["#q a=3", "#p a=1"], choices)[1] == :recoverable
+}

@@ -22,6 +22,7 @@ fn random_choice(edit rng: random.Rng, later_size: Size) -> Choice {
   match rng.below(10) {
     0 => :drop
     1..=3 if later_size > 0 => :redone(rng.below(later_size))
+    4..=6 => :approve(rng.below(later_size + 1))
     else => :undecided
   }
 }
@@ -95,31 +96,48 @@ fn expected_class(stranded: [Entry], later: [Entry], choices: [Choice], classes:
   if choices[at] is :drop { return :dropped }
   if is_reused or rests_on_conflict(stranded, classes, at) { return :conflicting }
 
-  for row in rows_of(entry) {
-    var start = 0, is_different = false
-    for earlier, writer in stranded[..at] {
-      if classes[earlier] is not :repeated or not writer.writes.has(row) { continue }
-      retry = retry_of(stranded, later, choices, earlier) else panic("it's repeated")
-      is_different = later[retry].writes.get(row) != writer.writes.get(row)
-      start = retry + 1
-    }
+  is_blocked = rows_of(entry).any(row => row_blocks(stranded, later, choices, classes, row))
+  if is_blocked { :conflicting } else { :recoverable }
+}
 
-    if is_different { return :conflicting }
-    for other in later[start..] {
-      if other.writes.has(row) or (entry.writes.has(row) and other.reads.has(row)) {
-        return :conflicting
-      }
-    }
+fn row_blocks(
+  stranded: [Entry],
+  later: [Entry],
+  choices: [Choice],
+  classes: [Class],
+  row: Str,
+) -> Bool {
+  at = classes.size
+  is_written = stranded[at].writes.has(row)
+  seen = if choices[at] is :approve(count) { count } else { 0 }
 
-    for original in at + 1..stranded.size {
-      retry = retry_of(stranded, later, choices, original) else continue
-      if entry.writes.has(row) and later[retry].writes.has(row) and retry >= start - 1 {
-        return :conflicting
-      }
+  // The work up to the retry `restored` doesn't count, and nor does what an approved writer saw.
+  var restored = -1, different = -1, overwritten = 0
+  for earlier, writer in stranded[..at] {
+    if not writer.writes.has(row) { continue }
+    if retry_of(stranded, later, choices, earlier) is some(retry) {
+      is_same = later[retry].writes.get(row) == writer.writes.get(row)
+      restored = if is_same { retry } else { -1 }
+      different = if is_same { -1 } else { retry }
+      overwritten = 0
+    } else if choices[earlier] is :approve(count) {
+      overwritten = max(overwritten, count)
     }
   }
 
-  :recoverable
+  for index, other in later {
+    if index > restored and index >= max(seen, overwritten) {
+      if index == different or other.writes.has(row) { return true }
+      if is_written and other.reads.has(row) { return true }
+    }
+
+    if index < restored or not is_written or not other.writes.has(row) { continue }
+    for original in at + 1..stranded.size {
+      if retry_of(stranded, later, choices, original) == index { return true }
+    }
+  }
+
+  false
 }
 
 test "the verdicts match a slow model" (seed: u64) {
@@ -141,7 +159,7 @@ fn Database.apply(edit self, entry: Entry) {
   if entry.request is some(request) { @requests.add(request) }
 }
 
-test "a replayed transaction finds its rows as they were, and its request not yet done" (
+test "a replayed transaction finds its request not yet done, and its rows as they were unless approved" (
   seed: u64,
 ) {
   for_many_failovers(seed, (stranded, later, choices) => {
@@ -151,7 +169,8 @@ test "a replayed transaction finds its rows as they were, and its request not ye
     for at, verdict in classify(stranded, later, choices) {
       entry = stranded[at]
       if verdict is :recoverable {
-        expect rows_of(entry).all(row => new_leader.values.get(row) == old_leader.values.get(row))
+        expect choices[at] is :approve(_)
+          or rows_of(entry).all(row => new_leader.values.get(row) == old_leader.values.get(row))
         if entry.request is some(request) { expect not new_leader.requests.has(request) }
         new_leader.apply(entry)
       }

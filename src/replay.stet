@@ -27,7 +27,8 @@ spec fn replayed_contents(
   replayed_contents(stranded, later, verdicts[..last], row)
 }
 
-// When its turn comes, a recoverable transaction finds each of its rows as it did the first time.
+// When its turn comes, a recoverable transaction finds each of its rows as it did the first time,
+// unless it was approved itself.
 pub proof fn finds_its_rows_as_they_were(
   stranded: [Entry],
   later: [Entry],
@@ -35,9 +36,8 @@ pub proof fn finds_its_rows_as_they_were(
   at: Size,
   row: Row,
 ) {
-  require are_in_range(choices, stranded, later),
-    at < stranded.size,
-    rules.touches(stranded[at], row)
+  require are_in_range(choices, stranded, later), at < stranded.size
+  require rules.touches(stranded[at], row), not rules.is_approved(choices, at)
   claim if classify(stranded, later, choices) returns verdicts and verdicts[at] is :recoverable {
     replayed_contents(stranded, later, verdicts[..at], row) == contents(stranded[..at], row)
   }
@@ -73,7 +73,9 @@ proof fn row_is_as_it_was(
     rules.all_hold(stranded, later, choices, verdicts[..each], verdict)
   }
 
-  require verdicts[at] is :recoverable, rules.touches(stranded[at], row)
+  require verdicts[at] is :recoverable,
+    rules.touches(stranded[at], row),
+    not rules.is_approved(choices, at)
   claim replayed_contents(stranded, later, verdicts[..at], row) == contents(stranded[..at], row)
 
   prove rules.is_clear(stranded, later, choices, verdicts[..at], row)
@@ -82,7 +84,7 @@ proof fn row_is_as_it_was(
     last_write_stays(stranded[..at], row, writer + 1)
     replay_leaves_alone(stranded, later, verdicts[..at], row, writer + 1)
     if verdicts[writer] is :repeated(retry, _) {
-      prove rules.last_unreplayed_writer(stranded, verdicts[..at], row) == writer
+      prove rules.last_base_writer(stranded, choices, verdicts[..at], row) == writer
       prove every earlier in 0..writer {
         not (verdicts[earlier] is :recoverable and stranded[earlier].writes.has(row))
       } by {

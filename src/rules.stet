@@ -146,24 +146,46 @@ pub spec fn clashes_on(entry: Entry, other: Entry, row: Row) -> Bool {
     or (entry.writes.has(row) and other.reads.has(row))
 }
 
-// Returns the last of the first stranded transactions that wrote this row and won't be replayed.
-// Those after it are replayed on top of whatever the new leader has in its place.
-pub spec fn last_unreplayed_writer(stranded: [Entry], before: [Verdict], row: Row) -> Int? {
-  claim if result is some(writer) { is_unreplayed_writer(stranded, before, row, writer) }
+// Returns the last of the first stranded transactions that wrote this row, and either won't be
+// replayed or was approved. Those after it are replayed on top of whatever the new leader has in
+// its place.
+pub spec fn last_base_writer(
+  stranded: [Entry],
+  choices: [Choice],
+  before: [Verdict],
+  row: Row,
+) -> Int? {
+  claim if result is some(writer) { is_base_writer(stranded, choices, before, row, writer) }
   claim every at in 0..before.size {
-    if is_unreplayed_writer(stranded, before, row, at) { result is some(writer) and at <= writer }
+    if is_base_writer(stranded, choices, before, row, at) {
+      result is some(writer) and at <= writer
+    }
   }
 
   if before.is_empty() { return none }
   last = before.size - 1
-  if is_unreplayed_writer(stranded, before, row, last) { return last }
-  last_unreplayed_writer(stranded, before[..last], row)
+  if is_base_writer(stranded, choices, before, row, last) { return last }
+  last_base_writer(stranded, choices, before[..last], row)
 }
 
-pub spec fn is_unreplayed_writer(stranded: [Entry], before: [Verdict], row: Row, at: Int) -> Bool {
+pub spec fn is_base_writer(
+  stranded: [Entry],
+  choices: [Choice],
+  before: [Verdict],
+  row: Row,
+  at: Int,
+) -> Bool {
   0 <= at < min(before.size, stranded.size)
-    and before[at] is not :recoverable
+    and (before[at] is not :recoverable or is_approved(choices, at))
     and stranded[at].writes.has(row)
+}
+
+pub spec fn is_approved(choices: [Choice], at: Int) -> Bool { choices.get(at) is some(:approve(_)) }
+
+// Returns the index of the first of the new leader's entries that this transaction has no approval
+// for.
+pub spec fn first_unseen(choices: [Choice], at: Int) -> Int {
+  if choices.get(at) is some(:approve(seen)) { seen } else { 0 }
 }
 
 // Whether nothing that the new leader did from later[start] on clashes with `entry` on this row.
@@ -203,8 +225,8 @@ pub spec fn spares_retries_from(
   every retry in start..later.size { not would_undo(stranded, later, choices, at, retry, row) }
 }
 
-// Whether the transaction can be replayed, as far as this row goes. If it builds on a write that
-// won't be replayed, that write's own retry has to have left the same contents.
+// Whether the transaction can be replayed, as far as this row goes. It can build on an approved
+// replay, or on a write whose own retry left the same contents or is excused by its approval.
 pub spec fn is_clear(
   stranded: [Entry],
   later: [Entry],
@@ -212,14 +234,19 @@ pub spec fn is_clear(
   before: [Verdict],
   row: Row,
 ) -> Bool {
-  entry = stranded.get(before.size) else return false
-  writer =
-    last_unreplayed_writer(stranded, before, row) else return is_quiet_from(later, 0, entry, row)
-  before[writer] is :repeated(retry, false)
-    and retry < later.size
-    and later[retry].wrote(row) == stranded[writer].wrote(row)
-    and is_quiet_from(later, retry + 1, entry, row)
-    and spares_retries_from(stranded, later, choices, before.size, retry, row)
+  at = before.size
+  entry = stranded.get(at) else return false
+  unseen = first_unseen(choices, at)
+  is_all_excused = is_quiet_from(later, unseen, entry, row)
+    and spares_retries_from(stranded, later, choices, at, 0, row)
+
+  writer = last_base_writer(stranded, choices, before, row) else return is_all_excused
+  :repeated(retry, false) = before[writer] else return before[writer] is :recoverable
+  redo = later.get(retry) else return false
+  if redo.wrote(row) != stranded[writer].wrote(row) { return retry < unseen and is_all_excused }
+
+  is_quiet_from(later, max(retry + 1, unseen), entry, row)
+    and spares_retries_from(stranded, later, choices, at, retry, row)
 }
 
 // Each row of a recoverable transaction is clear.
@@ -252,7 +279,7 @@ pub spec fn has_cause(
     }
 }
 
-// Whether the transaction that this conflict names did what it says.
+// Whether the transaction that this conflict names did what it says, and no approval excuses that.
 pub spec fn is_true(
   stranded: [Entry],
   later: [Entry],
@@ -261,12 +288,16 @@ pub spec fn is_true(
   conflict: Conflict,
 ) -> Bool {
   entry = stranded.get(before.size) else return false
+  unseen = first_unseen(choices, before.size)
   match conflict {
-    :written_since(row, position) => any other in later {
-      other.position == position and other.writes.has(row)
+    :written_since(row, position) => any at, other in later {
+      other.position == position
+        and other.writes.has(row)
+        and (at >= unseen or would_undo(stranded, later, choices, before.size, at, row))
     }
-    :read_since(row, position) => entry.writes.has(row)
-      and any other in later { other.position == position and other.reads.has(row) }
+    :read_since(row, position) => entry.writes.has(row) and any at, other in later {
+      other.position == position and other.reads.has(row) and at >= unseen
+    }
     :depends_on_conflict(row, position) => any earlier, verdict in before {
       stranded[earlier].position == position
         and stranded[earlier].writes.has(row)
@@ -281,7 +312,7 @@ pub spec fn is_true(
       stranded[earlier].position == position
         and stranded[earlier].writes.has(row)
         and verdict is :repeated(retry, _)
-        and retry < later.size
+        and unseen <= retry < later.size
         and later[retry].wrote(row) != stranded[earlier].wrote(row)
     }
     :done_twice(position) => any at, other in later {
