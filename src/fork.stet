@@ -348,6 +348,12 @@ spec fn is_rest_of(tail: Tail, position: Position, entries: [Entry]) -> Bool {
 // The shared entry, and what each server did after it, oldest first.
 pub data Fork { shared: Entry, stranded: List<Entry>, later: List<Entry> }
 
+// Whether each server's positions count up from the shared entry.
+pub spec fn is_numbered(fork: Fork) -> Bool {
+  (every at, entry in fork.stranded { entry.position == fork.shared.position + 1 + at })
+    and every at, entry in fork.later { entry.position == fork.shared.position + 1 + at }
+}
+
 pub fn Search.into_fork(take self) -> Fork? {
   claim (result is none) == (old @shared is none)
   claim if result is some(fork) {

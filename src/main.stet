@@ -24,7 +24,11 @@ data Options {
 Options is cli.Cli { old_url as "--old URL", new_url as "--new URL" }
 
 // The ways that a run can end without a plan. Each one holds the message for the user.
-type Failure = bad_setting(LogLine) | bad_log(LogLine) | not_written(LogLine)
+type Failure =
+  | bad_setting(LogLine)
+  | bad_log(LogLine)
+  | not_written(LogLine)
+  | bad_decisions(LogLine)
 
 fn url_from(option: Str, value: cli.Setting) -> Url {
   settings.parse_url(value.setting())
@@ -95,7 +99,7 @@ fn review(options: Options) -> Plan {
     fail Failure.bad_setting("--old and --new both lead to the server {old_name}")
   }
 
-  make_plan(search, old_name, new_name)
+  make_plan(search, Map(), old_name, new_name) catch e { fail Failure.bad_decisions("{e}") }
 }
 
 fn write_plan(plan: Plan, out: cli.File?) {
@@ -109,7 +113,7 @@ fn write_plan(plan: Plan, out: cli.File?) {
 
 fn run(options: Options) -> u8 {
   // What's written is the plan of this run's search, and exit code 0 means that it has verdicts.
-  claim before make_plan(search, _, _) {
+  claim before make_plan(search, _, _, _) {
     last fork.search returned found and identical(found, search)
   }
 
@@ -132,6 +136,7 @@ fn main() -> u8 {
       :bad_setting(message) => io.report(2, "lost-writes: {message}")
       :bad_log(message) => io.report(3, "lost-writes: {message}")
       :not_written(message) => io.report(4, "lost-writes: {message}")
+      :bad_decisions(message) => io.report(5, "lost-writes: {message}")
     }
   }
 }

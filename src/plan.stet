@@ -1,8 +1,8 @@
 // The review plan, as it's written in JSON.
 import json { Json, RawJson }
 import ./classify { Conflict, Verdict, classify }
-import ./decisions { Choice }
-import ./fork { Fork, Search }
+import ./decisions { Action, Decisions, all_fit, choices_for }
+import ./fork { Fork, Search, is_numbered }
 import ./log { Entry, Position, Row }
 import ./plan_rules
 
@@ -26,11 +26,14 @@ pub Examined is Json { writes_null = true }
 pub data SharedEntry is Json { position: Position, hash: Text }
 
 pub type Class = repeated | recoverable | conflicting | dropped
+pub type Decided = drop | redone | approve
 
 // One stranded transaction, with all that's needed to replay it.
 pub data Item is Json {
   position: Position,
   verdict: Class,
+  decision: Decided?,
+  note: Text?,
   retry: Retry?,
   conflicts: List<Reason>?,
   hash: Text,
@@ -83,6 +86,12 @@ table class_of(verdict: Verdict) -> Class {
   :dropped        => :dropped
 }
 
+table word_for(action: Action) -> Decided {
+  :drop       => :drop
+  :redone(_)  => :redone
+  :approve(_) => :approve
+}
+
 fn retry_for(entry: Entry, verdict: Verdict, later: [Entry]) -> Retry? {
   :repeated(at, depends_on_conflict) = verdict else return none
   retry = later[at]
@@ -101,13 +110,17 @@ fn raw_writes(entry: Entry) -> Map<Row, RawJson> {
   writes
 }
 
-fn item_for(entry: Entry, verdict: Verdict, later: [Entry]) -> Item {
+fn item_for(entry: Entry, verdict: Verdict, later: [Entry], decisions: Decisions) -> Item {
   claim plan_rules.shows_entry(result, entry)
+  claim plan_rules.shows_decision(result, decisions)
   claim plan_rules.shows_verdict(result, entry, verdict, later)
 
+  decision = decisions.get(entry.position)
   Item {
     position: entry.position,
     verdict: class_of(verdict),
+    decision: decision.map(given => word_for(given.action)),
+    note: decision?.note,
     retry: retry_for(entry, verdict, later),
     conflicts: if verdict is :conflicting(all) { all.map(each => reason_for(each)) } else { none },
     hash: entry.hash,
@@ -117,14 +130,19 @@ fn item_for(entry: Entry, verdict: Verdict, later: [Entry]) -> Item {
   }
 }
 
-fn undecided(fork: Fork) -> List<Choice> { List.filled(fork.stranded.size, Choice.undecided) }
-
-fn items_for(fork: Fork) -> List<Item> {
-  claim plan_rules.shows_all(result, fork, classify(fork.stranded, fork.later, undecided(fork)))
+fn items_for(fork: Fork, decisions: Decisions) -> List<Item> {
+  proved require is_numbered(fork)
+  claim succeeds == all_fit(decisions, fork)
+  claim if succeeds {
+    choices_for(decisions, fork) returns chosen
+      and plan_rules.shows_all(result, fork, decisions, classify(fork.stranded, fork.later, chosen))
+  }
 
   var items = List<Item>()
-  verdicts = classify(fork.stranded, fork.later, undecided(fork))
-  for at, verdict in verdicts { items.push(item_for(fork.stranded[at], verdict, fork.later)) }
+  verdicts = classify(fork.stranded, fork.later, choices_for(decisions, fork))
+  for at, verdict in verdicts {
+    items.push(item_for(fork.stranded[at], verdict, fork.later, decisions))
+  }
 
   items
 }
@@ -153,28 +171,45 @@ fn explain_no_fork(compared_back_to: Position?) -> Text {
   "No shared entry was found, so nothing is classified: {reason}."
 }
 
-pub fn make_plan(take search: Search, old_server: Str, new_server: Str) -> Plan {
-  claim result.old_leader.last_position_examined == (old search).old_log.newest()
-  claim result.new_leader.last_position_examined == (old search).new_log.newest()
-  claim result.old_leader.server == old_server and result.new_leader.server == new_server
-  claim if result.last_shared_entry is some(shared) {
+pub fn make_plan(
+  take search: Search,
+  decisions: Decisions,
+  old_server: Str,
+  new_server: Str,
+) -> Plan {
+  // There's a plan unless a decision doesn't fit. Without a shared entry, none is checked.
+  claim if (old search).into_fork() returns found {
+    fails == (found is some(fork) and not all_fit(decisions, fork))
+  }
+
+  claim if succeeds {
+    result.old_leader.last_position_examined == (old search).old_log.newest()
+      and result.new_leader.last_position_examined == (old search).new_log.newest()
+      and result.old_leader.server == old_server
+      and result.new_leader.server == new_server
+  }
+
+  claim if succeeds and result.last_shared_entry is some(shared) {
     (old search).old_log.at(shared.position)?.hash == shared.hash
   }
 
-  claim result.compared_back_to == (old search).compared_back_to
-  claim result.last_shared_entry?.position == (old search).shared
-  claim (result.stranded is none) == ((old search).shared is none)
+  claim if succeeds {
+    result.compared_back_to == (old search).compared_back_to
+      and result.last_shared_entry?.position == (old search).shared
+      and (result.stranded is none) == ((old search).shared is none)
+  }
 
   // Each position from the shared entry to the end of the old log is listed exactly once.
-  claim if result.stranded is some(items) and (old search).shared is some(shared) {
+  claim if succeeds and result.stranded is some(items) and (old search).shared is some(shared) {
     result.old_leader.last_position_examined == shared + items.size
       and every at, item in items { item.position == shared + 1 + at }
   }
 
   // Each item is the old leader's own transaction, with the verdict that `classify` gives it.
-  claim if (old search).into_fork() returns some(fork) {
+  claim if succeeds and (old search).into_fork() returns some(fork) {
     result.stranded is some(items)
-      and plan_rules.shows_all(items, fork, classify(fork.stranded, fork.later, undecided(fork)))
+      and choices_for(decisions, fork) returns chosen
+      and plan_rules.shows_all(items, fork, decisions, classify(fork.stranded, fork.later, chosen))
   }
 
   var plan = Plan {
@@ -188,7 +223,7 @@ pub fn make_plan(take search: Search, old_server: Str, new_server: Str) -> Plan 
 
   fork = search.into_fork() else return plan
 
-  items = items_for(fork)
+  items = items_for(fork, decisions)
   plan.summary = summarize(fork.shared.position, items)
   plan.last_shared_entry = SharedEntry { position: fork.shared.position, hash: fork.shared.hash }
   plan.stranded = items

@@ -1,7 +1,21 @@
+import ./decisions { Decision, Misfit }
 import ./samples { log_of, search_logs }
 
-fn plan_for(old_log: [Str], new_log: [Str]) -> Plan {
-  make_plan(search_logs(log_of(old_log), log_of(new_log)), "db-1", "db-2")
+// Each decision has the hash of the old leader's entry at its position, if there is one.
+fn plan_for(
+  old_log: [Str],
+  new_log: [Str],
+  actions: [(Int, Action)] = [],
+  note: Text? = none,
+) -> Plan {
+  entries = log_of(old_log)
+  var decisions: Decisions = Map()
+  for (position, action) in actions {
+    hash = entries.first_where(entry => entry.position == position)?.hash else "none"
+    decisions[position] = Decision { hash, note, action }
+  }
+
+  make_plan(search_logs(entries, log_of(new_log)), decisions, "db-1", "db-2")
 }
 
 // Returns one member of each stranded transaction as JSON, or "" where it's left out.
@@ -69,7 +83,7 @@ test "without a shared entry, the plan doesn't pass for an empty one" {
 
 test "a log that was trimmed isn't said to differ from its first entry" {
   search = search_logs(log_of(["a=1", "b=1", "c=1"]), log_of(["a=1", "x=1", "y=1"])[1..])
-  expect make_plan(search, "db-1", "db-2").summary
+  expect make_plan(search, Map(), "db-1", "db-2").summary
     .ends_with("the logs differ back to position 2, and one has nothing older.")
 }
 
@@ -88,4 +102,104 @@ test "a row's contents are written exactly" {
     "[".repeat(200) + "]".repeat(200),
   )
   expect json.encode(plan_for(["z=1", "a={value}"], ["z=1"])).ends_with("\{\"a\":{value}}}]}")
+}
+
+// ## Decisions
+
+// The new leader has overwritten a and b, and then done `more`.
+fn decided(actions: [(Int, Action)], more: [Str] = [], note: Text? = none) -> Plan {
+  var new_log: List<Str> = ["z=1", "a=9 b=9"]
+  new_log.extend(more)
+  plan = plan_for(["z=1", "#p b a=1", "a c=1", "b d=1"], new_log, actions, note)
+  expect members(plan, "conflicts")[2] == `[{"cause":"written_since","row":"b","new_position":2}]`
+  plan
+}
+
+test "an approval frees what was built on it, and only it shows a decision" {
+  plan = decided([(2, :approve(2))])
+  expect members(plan, "verdict") == [`"recoverable"`, `"recoverable"`, `"conflicting"`]
+  expect members(plan, "decision") == [`"approve"`, "", ""]
+  expect members(plan, "note") == ["", "", ""]
+  expect plan.summary.ends_with("2 recoverable, 1 conflicting.")
+}
+
+test "a transaction that still conflicts shows its decision and note" {
+  plan = decided([(3, :approve(2))], note: "fine")
+  expect members(plan, "verdict")[0] == `"conflicting"`
+  expect members(plan, "conflicts")[1]
+    == `[{"cause":"depends_on_conflict","row":"a","old_position":2}]`
+  expect members(plan, "decision") == ["", `"approve"`, ""]
+  expect members(plan, "note") == ["", `"fine"`, ""]
+}
+
+test "a dropped transaction is counted, and named by what depends on it" {
+  plan = decided([(2, :drop), (3, :approve(2))], note: "refunded")
+  expect members(plan, "verdict")[0] == `"dropped"` and members(plan, "note")[0] == `"refunded"`
+  expect members(plan, "conflicts")[..2]
+    == ["", `[{"cause":"depends_on_dropped","row":"a","old_position":2}]`]
+  expect plan.summary
+    == "3 transactions stranded after position 1: 0 repeated, 0 recoverable, 2 conflicting, 1 dropped."
+}
+
+test "work after seen_through still counts" {
+  plan = decided([(2, :approve(2))], ["a"])
+  expect members(plan, "conflicts")[0] == `[{"cause":"read_since","row":"a","new_position":3}]`
+  expect members(plan, "verdict")[1] == `"conflicting"`
+}
+
+test "a customer's retry overrides an approval or a drop" {
+  (action, word) = each((Action.approve(3), `"approve"`), (Action.drop, `"drop"`))
+  plan = decided([(2, action)], ["#p b a=1"])
+  expect members(plan, "decision")[0] == word
+  expect members(plan, "retry")[0].starts_with(`{"new_position":3,`)
+  expect plan.summary.ends_with("1 repeated, 1 recoverable, 1 conflicting.")
+}
+
+test "a redone transaction shows how its retry differs" {
+  old_log = ["z=1", "#p a=1", "a c=1"]
+  same = plan_for(old_log, ["z=1", "a=1"], [(2, :redone(2))])
+  expect members(same, "decision") == [`"redone"`, ""]
+  expect members(same, "retry")[0]
+    == `{"new_position":2,"differing_rows":[],"depends_on_conflict":false}`
+  expect members(same, "verdict") == [`"repeated"`, `"recoverable"`]
+
+  different = plan_for(old_log, ["z=1", "a=5"], [(2, :redone(2))])
+  expect members(different, "retry")[0].contains(`"differing_rows":["a"]`)
+  expect members(different, "conflicts")[1]
+    == `[{"cause":"retried_differently","row":"a","old_position":2}]`
+
+  approved = plan_for(old_log, ["z=1", "a=5"], [(2, :redone(2)), (3, :approve(2))])
+  expect members(approved, "verdict") == [`"repeated"`, `"recoverable"`]
+}
+
+test "a transaction that was both redone and retried was done twice" {
+  plan = plan_for(["z=1", "#p a=1", "a c=1"], ["z=1", "a=1", "#p a=1"], [(2, :redone(2))])
+  expect members(plan, "conflicts") == [
+    `[{"cause":"done_twice","new_position":3}]`,
+    `[{"cause":"depends_on_conflict","row":"a","old_position":2}]`,
+  ]
+}
+
+test "a retry that two transactions share isn't undone by one between them" {
+  var actions: List<(Int, Action)> = [(2, :redone(2)), (4, :redone(2))]
+  if each(false, true) { actions.push((3, :approve(2))) }
+  plan = plan_for(["z=1", "a=1", "a=2", "a=1", "a c=1"], ["z=1", "#fix a=1"], actions)
+  expect members(plan, "verdict") == [`"repeated"`, `"conflicting"`, `"repeated"`, `"conflicting"`]
+  expect members(plan, "conflicts")[1] == `[{"cause":"written_since","row":"a","new_position":2}]`
+  expect members(plan, "retry")[2].ends_with(`"depends_on_conflict":true}`)
+  expect members(plan, "conflicts")[3]
+    == `[{"cause":"depends_on_conflict","row":"a","old_position":4}]`
+}
+
+test "a decision has to be for a stranded position" {
+  position = each(Int.min_value(), 0, 1, 5, Int.max_value())
+  expect decided([(position, :drop)]) fails Misfit { problem: :not_stranded, .. }
+}
+
+test "a decision's positions on the new leader have to be ones that were examined" {
+  expect decided([(2, :redone(1))]) fails Misfit { position: 2, problem: :redone_too_early(1) }
+  expect decided([(2, :redone(3))]) fails Misfit { position: 2, problem: :redone_too_late(2) }
+  expect decided([(2, :approve(0))]) fails Misfit { position: 2, problem: :seen_too_early(1) }
+  expect decided([(2, :approve(3))]) fails Misfit { position: 2, problem: :seen_too_late(2) }
+  expect members(decided([(2, :approve(1))]), "conflicts") == members(decided([]), "conflicts")
 }

@@ -2,13 +2,20 @@
 // judges.
 import json { RawJson }
 import ./classify { Conflict, Verdict }
+import ./decisions { Decisions }
 import ./fork { Fork }
 import ./log { Entry, Row }
 import ./plan { Item, Reason }
 
-pub spec fn shows_all(items: [Item], fork: Fork, verdicts: [Verdict]) -> Bool {
+pub spec fn shows_all(
+  items: [Item],
+  fork: Fork,
+  decisions: Decisions,
+  verdicts: [Verdict],
+) -> Bool {
   items.size == fork.stranded.size and items.size == verdicts.size and every at, item in items {
     shows_entry(item, fork.stranded[at])
+      and shows_decision(item, decisions)
       and shows_verdict(item, fork.stranded[at], verdicts[at], fork.later)
   }
 }
@@ -25,6 +32,15 @@ pub spec fn shows_entry(item: Item, entry: Entry) -> Bool {
 pub spec fn shows_writes(writes: Map<Row, RawJson>, entry: Entry) -> Bool {
   (every row, _ in writes { entry.writes.has(row) }) and every row, value in entry.writes {
     writes.get(row) is some(raw) and identical(raw, value.sent)
+  }
+}
+
+pub spec fn shows_decision(item: Item, decisions: Decisions) -> Bool {
+  decision = decisions.get(item.position) else return item.decision is none and item.note is none
+  item.note == decision.note and match decision.action {
+    :drop => item.decision is some(:drop)
+    :redone(_) => item.decision is some(:redone)
+    :approve(_) => item.decision is some(:approve)
   }
 }
 
