@@ -43,3 +43,4 @@ None.
 - If several transactions share a retry, each one's `differing_rows` has the rows that the entry wrote for the others.
 - A later transaction's retry doesn't stand in a replay's way if the new leader then overwrote that row with a faithful retry of the write that the replay builds on.
 - A row has one cause. `retried_differently` comes before `written_since`, and that before `read_since`. The last two name the newest entry that still counts.
+- If `--out` is the decisions file, the run ends with exit code 2, so that the plan doesn't replace the decisions.

@@ -1,4 +1,4 @@
-// lost-writes --old URL --new URL [--out FILE] [--page-size N]
+// lost-writes --old URL --new URL [--decisions FILE] [--out FILE] [--page-size N]
 //
 // Reads the logs of an old database leader and its replacement, and writes a plan for reviewing the
 // transactions that were left behind.
@@ -8,6 +8,8 @@ import json
 import settings
 import system
 import web
+import ./decisions { Decisions }
+import ./decisions_file { DecidedTwice, parse_decisions }
 import ./fork { Search, Side }
 import ./plan { Plan, make_plan }
 import ./server { PageSize, Server }
@@ -17,6 +19,7 @@ import ./server { PageSize, Server }
 data Options {
   old_url: cli.Setting,        // the leader before the failover
   new_url: cli.Setting,        // the leader now
+  decisions: cli.File?,        // a JSON list of what the reviewer has decided so far
   out: cli.File?,              // save the plan here, and don't print it
   page_size: PageSize = 1000,  // ask for this many log entries at a time
 }
@@ -63,6 +66,36 @@ fn connect(options: Options) -> (Server, Server) {
   }
 }
 
+fn read_decisions(options: Options) -> Decisions {
+  file = options.decisions else return Map()
+  contents = io.read(file.path()) catch e {
+    fail Failure.bad_decisions("can't read the decisions: {e}")
+  }
+
+  parse_decisions(contents) catch e {
+    reason: LogLine = match e {
+      // This names a wrong field.
+      json.Error(error) => system.unquoted_line(error.public_message())
+      DecidedTwice(twice) => "there's more than one for position {twice.position}"
+    }
+
+    fail Failure.bad_decisions("can't use the decisions in {file}: {reason}")
+  }
+}
+
+// The decisions are a person's work, and can't be made again from the servers as a plan can.
+fn check_out_spares_decisions(options: Options) {
+  input = options.decisions else return
+  out = options.out else return
+  is_same = io.is_same_file(input.path(), out.path()) catch e {
+    fail Failure.not_written("can't write the plan: {e}")
+  }
+
+  if is_same {
+    fail Failure.bad_setting("--out and --decisions are the same file")
+  }
+}
+
 fn page_name(before: Int?) -> LogLine {
   if before is some(position) { "the page before position {position}" } else { "the newest page" }
 }
@@ -90,6 +123,9 @@ fn review(options: Options) -> Plan {
   claim if succeeds { result.old_leader.server != result.new_leader.server }
 
   var (old_leader, new_leader) = connect(options)
+  decisions = read_decisions(options)
+  check_out_spares_decisions(options)
+
   search = search_servers(edit old_leader, edit new_leader)
   old_name = old_leader.name else panic("a search reads a page from each server")
   new_name = new_leader.name else panic("a search reads a page from each server")
@@ -99,11 +135,11 @@ fn review(options: Options) -> Plan {
     fail Failure.bad_setting("--old and --new both lead to the server {old_name}")
   }
 
-  make_plan(search, Map(), old_name, new_name) catch e { fail Failure.bad_decisions("{e}") }
+  make_plan(search, decisions, old_name, new_name) catch e { fail Failure.bad_decisions("{e}") }
 }
 
-fn write_plan(plan: Plan, out: cli.File?) {
-  io.save_or_print(out?.path(), add => {
+fn write_plan(plan: Plan, out: Path?) {
+  io.save_or_print(out, add => {
     add(json.pretty(json.encode(plan)))
     add("\n")
   }) catch e {
@@ -117,6 +153,12 @@ fn run(options: Options) -> u8 {
     last fork.search returned found and identical(found, search)
   }
 
+  // The decisions are read before any server is called, and it's those that the plan is made with.
+  claim before fork.search(_) { read_decisions returned _ }
+  claim before make_plan(_, decisions, _, _) {
+    last read_decisions returned given and identical(given, decisions)
+  }
+
   claim before write_plan(written, _) { last make_plan returned made and identical(made, written) }
   claim if succeeds {
     write_plan returned _
@@ -125,7 +167,7 @@ fn run(options: Options) -> u8 {
   }
 
   plan = review(options)
-  write_plan(plan, options.out)
+  write_plan(plan, options.out?.path())
   io.report(if plan.stranded is none { 1 } else { 0 }, system.unquoted_line(plan.summary))
 }
 
