@@ -10,7 +10,7 @@ import threading
 
 sys.dont_write_bytecode = True
 sys.path.insert(0, str(pathlib.Path(__file__).resolve().parent.parent / "demo"))
-from serve import LATER, SHARED, STRANDED, Pages, make_server, transaction
+from serve import LATER, SHARED, STRANDED, Pages, chain, make_server, transaction
 
 
 class BrokenPages(Pages):
@@ -23,12 +23,24 @@ class BrokenPages(Pages):
         self.wfile.write(b"HTTP/1.0 " + self.faults.pop() + b'\r\n\r\n{"server": "db')
 
 
-def review(stranded, later, shared=SHARED, handler=Pages):
+def write_decisions(entries, decisions):
+    listed = []
+    for at, fields in decisions.items():
+        entry = json.loads(entries[at])
+        listed.append({"position": entry["position"], "hash": entry["hash"], **fields})
+    pathlib.Path("decisions.json").write_text(json.dumps(listed))
+
+
+def review(stranded, later, shared=SHARED, handler=Pages, decisions=None):
+    """`decisions` leads from an index into `stranded` to that decision's own fields."""
     with make_server(0, shared + stranded, shared + later) as server:
         server.RequestHandlerClass = handler
         threading.Thread(target=server.serve_forever, daemon=True).start()
         url = f"http://127.0.0.1:{server.server_port}"
         command = [os.environ["PROGRAM"], "--old", f"{url}/old", "--new", f"{url}/new", "--out", "plan.json"]
+        if decisions:
+            write_decisions(chain(shared + stranded)[len(shared):], decisions)
+            command += ["--decisions", "decisions.json"]
         subprocess.run(command, check=True, timeout=300)
         server.shutdown()
 
@@ -43,6 +55,10 @@ def review(stranded, later, shared=SHARED, handler=Pages):
 assert review(STRANDED, LATER) == ["repeated", "recoverable", "conflicting", "conflicting"]
 assert review(STRANDED, LATER, handler=BrokenPages) == review(STRANDED, LATER)
 
+# README.md's second round.
+decisions = {2: {"decision": "drop", "note": "refunded"}, 3: {"decision": "drop"}}
+assert review(STRANDED, LATER, decisions=decisions) == ["repeated", "recoverable", "dropped", "dropped"]
+
 # Every third request is retried, and every third is a link in one long chain from a conflict.
 length = int(sys.argv[1]) if len(sys.argv) > 1 else 60_000
 stranded, later = [], [transaction("first", [], {"chain/0": 0})]
@@ -53,6 +69,18 @@ for n in range(length // 3):
     stranded.append(transaction(f"link-{n}", [f"chain/{n}"], {f"chain/{n + 1}": n}))
     later += [payment] + [transaction(f"visit-{n}-{k}", ["menu"], {f"visits/{n}": k}) for k in range(2)]
 assert review(stranded, later) == ["repeated", "recoverable", "conflicting"] * (length // 3)
+
+# Every transaction is decided, and all write one row. The first half were redone, in reverse order.
+half = length // 2
+stranded = [transaction(f"sale-{n}", ["total"], {"total": n}) for n in range(2 * half)]
+later = [transaction(None, [], {"total": n}) for n in reversed(range(half))]
+last = len(SHARED) + half
+redone = [{"decision": "redone", "new_position": last - n} for n in range(half)]
+approved = [{"decision": "approve", "seen_through": last}] * half
+assert review(stranded, later, decisions=dict(enumerate(redone + approved))) == ["repeated"] * half + ["recoverable"] * half
+
+# If it's the second half that were redone, replaying the first would undo them.
+assert review(stranded, later, decisions=dict(enumerate(approved + redone))) == ["conflicting"] * half + ["repeated"] * half
 
 # The database was idle before the failover, so the search reads back through all of its heartbeats.
 idle = SHARED + [transaction(None, [], {})] * length
