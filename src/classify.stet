@@ -67,6 +67,7 @@ fn Review.excused(self) -> Size {
 fn Review.conflict_on(self, row: Str, is_written: Bool) -> Conflict? {
   claim if @is_held_back(row) { result is not none }
   claim if @stranded.get(@verdicts.size) is some(entry)
+      and @matches[@verdicts.size] is :unmatched
       and rules.touches(entry, row)
       and entry.writes.has(row) == is_written {
     (result is none) == rules.is_clear(@stranded, @later.entries, @choices, @verdicts, row)
@@ -75,6 +76,7 @@ fn Review.conflict_on(self, row: Str, is_written: Bool) -> Conflict? {
   claim if result is some(conflict) { rules.row_of(conflict) == row }
   claim if result is some(conflict)
       and @stranded.get(@verdicts.size) is some(entry)
+      and @matches[@verdicts.size] is :unmatched
       and entry.writes.has(row) == is_written {
     rules.is_true(@stranded, @later.entries, @choices, @verdicts, conflict)
   }

@@ -81,6 +81,7 @@ pub fn LaterWork.new(entries: [Entry]) -> LaterWork {
   for at, entry in entries {
     invariant lists_last_writes(last_writes, entries[..at])
     invariant lists_last_reads(last_reads, entries[..at])
+    invariant lists_requests(requests, entries[..at])
     invariant lists_second_uses(second_uses, requests, entries[..at])
 
     note_writes(edit last_writes, entry, at)

@@ -143,6 +143,18 @@ pub fn find_retries_at_risk(
   var at_risk = List.filled(stranded.size, Map<Row, Size>())
   var last_retries = Map<Row, Size>(), is_noted = List.filled(later.size, false)
   for at, found in reverse matches {
+    invariant every row: Row {
+      is_last_retry(later, matches, at, row, last_retries.get(row))
+    }
+
+    invariant every retry, was_noted in is_noted {
+      if was_noted { is_retry_from(matches, at, retry) }
+    }
+
+    invariant at_risk.size == stranded.size and every done in at..stranded.size {
+      lists_retries_at_risk(stranded, later, matches, done, at_risk[done])
+    }
+
     if found is :unmatched { at_risk[at] = only_rows_written(last_retries, stranded[at]) }
 
     // Many transactions may share one large retry, so its rows are only visited once.
