@@ -57,9 +57,136 @@ pub proof fn no_request_runs_twice(stranded: [Entry], later: [Entry], choices: [
   }
 }
 
+// A replay only overwrites a later transaction's retry if the new leader has already done so.
+pub proof fn no_retry_is_undone(
+  stranded: [Entry],
+  later: [Entry],
+  choices: [Choice],
+  at: Size,
+  original: Size,
+  row: Row,
+) {
+  require are_in_range(choices, stranded, later), at < original < stranded.size
+  require stranded[at].writes.has(row)
+  claim if classify(stranded, later, choices) returns verdicts
+      and verdicts[at] is :recoverable
+      and verdicts[original] is :repeated(retry, _)
+      and later[retry].writes.has(row) {
+    any newer in retry + 1..later.size { later[newer].writes.has(row) }
+  }
+
+  verdicts = classify(stranded, later, choices)
+  if verdicts[at] is :recoverable
+      and verdicts[original] is :repeated(retry, _)
+      and later[retry].writes.has(row) {
+    retry_was_overwritten(stranded, later, choices, verdicts, at, retry, row)
+  }
+}
+
+// A replay only goes against work that its own approval didn't see if an earlier writer of that row
+// has dealt with it: by an approval that did see it, or by a retry that's no older than that work.
+pub proof fn unseen_work_is_not_excused(
+  stranded: [Entry],
+  later: [Entry],
+  choices: [Choice],
+  at: Size,
+  work: Size,
+  row: Row,
+) {
+  require are_in_range(choices, stranded, later), at < stranded.size, work < later.size
+  require rules.clashes_on(stranded[at], later[work], row)
+  claim if classify(stranded, later, choices) returns verdicts and verdicts[at] is :recoverable {
+    is_dealt_with(stranded, later, choices, verdicts, at, work, row)
+  }
+
+  verdicts = classify(stranded, later, choices)
+  if verdicts[at] is :recoverable {
+    work_was_dealt_with(stranded, later, choices, verdicts, at, work, row)
+  }
+}
+
+spec fn is_dealt_with(
+  stranded: [Entry],
+  later: [Entry],
+  choices: [Choice],
+  verdicts: [Verdict],
+  at: Int,
+  work: Int,
+  row: Row,
+) -> Bool {
+  has_seen(choices, at, work) or any writer, verdict in verdicts {
+    writer < at and stranded.get(writer)?.wrote(row) is some(value) and match verdict {
+      :recoverable => has_seen(choices, writer, work)
+      :repeated(retry, _) => retry >= work and later.get(retry)?.wrote(row) == value
+      :conflicting(_) | :dropped => false
+    }
+  }
+}
+
+spec fn has_seen(choices: [Choice], at: Int, work: Int) -> Bool {
+  choices.get(at) is some(:approve(seen)) and work < seen
+}
+
+// ## Lemmas
+
+spec fn follow_the_rules(
+  stranded: [Entry],
+  later: [Entry],
+  choices: [Choice],
+  verdicts: [Verdict],
+) -> Bool {
+  verdicts.size == stranded.size and every at, verdict in verdicts {
+    rules.all_hold(stranded, later, choices, verdicts[..at], verdict)
+  }
+}
+
+proof fn retry_was_overwritten(
+  stranded: [Entry],
+  later: [Entry],
+  choices: [Choice],
+  verdicts: [Verdict],
+  at: Int,
+  retry: Int,
+  row: Row,
+) {
+  require 0 <= at < stranded.size, follow_the_rules(stranded, later, choices, verdicts)
+  require verdicts[at] is :recoverable, rules.would_undo(stranded, later, choices, at, retry, row)
+  claim any newer in retry + 1..later.size { later[newer].writes.has(row) }
+  decreases at
+
+  prove rules.is_clear(stranded, later, choices, verdicts[..at], row)
+
+  if rules.last_base_writer(stranded, choices, verdicts[..at], row) is some(writer)
+      and verdicts[writer] is :recoverable {
+    retry_was_overwritten(stranded, later, choices, verdicts, writer, retry, row)
+  }
+}
+
+proof fn work_was_dealt_with(
+  stranded: [Entry],
+  later: [Entry],
+  choices: [Choice],
+  verdicts: [Verdict],
+  at: Int,
+  work: Int,
+  row: Row,
+) {
+  require 0 <= at < stranded.size, follow_the_rules(stranded, later, choices, verdicts)
+  require 0 <= work < later.size, rules.clashes_on(stranded[at], later[work], row)
+  require verdicts[at] is :recoverable
+  claim is_dealt_with(stranded, later, choices, verdicts, at, work, row)
+  decreases at
+
+  prove rules.is_clear(stranded, later, choices, verdicts[..at], row)
+
+  if rules.last_base_writer(stranded, choices, verdicts[..at], row) is some(writer)
+      and verdicts[writer] is :recoverable {
+    work_was_dealt_with(stranded, later, choices, verdicts, writer, work, row)
+  }
+}
+
 // If the row's last stranded writer is replayed, the row has its write. If that one was repeated,
-// the row has its retry's, and no earlier writer is replayed over it, since the retry clashes with
-// those.
+// the row has its retry's, and no earlier writer is replayed over it, since that would undo it.
 proof fn row_is_as_it_was(
   stranded: [Entry],
   later: [Entry],
@@ -68,11 +195,7 @@ proof fn row_is_as_it_was(
   at: Int,
   row: Row,
 ) {
-  require 0 <= at < stranded.size, verdicts.size == stranded.size
-  require every each, verdict in verdicts {
-    rules.all_hold(stranded, later, choices, verdicts[..each], verdict)
-  }
-
+  require 0 <= at < stranded.size, follow_the_rules(stranded, later, choices, verdicts)
   require verdicts[at] is :recoverable,
     rules.touches(stranded[at], row),
     not rules.is_approved(choices, at)
