@@ -45,7 +45,7 @@ type Review {
   claim lists_last_writes(@last_writers, @stranded[..@verdicts.size])
   claim @choices.size == @stranded.size and @matches.size == @stranded.size
   claim every at, found in @matches { is_match(@stranded, @later.entries, @choices, at, found) }
-  claim @retries_at_risk.size == @stranded.size
+  claim @retries_at_risk.size == @stranded.size or every choice in @choices { choice is :undecided }
   claim every at, index in @retries_at_risk {
     lists_retries_at_risk(@stranded, @later.entries, @matches, at, index)
   }
@@ -106,7 +106,7 @@ fn Review.clash(self, row: Str, is_written: Bool, restored_by: Size?) -> Conflic
   if not is_written { return none }
 
   // A later transaction's retry counts even if it was seen, or is the entry that restored the row.
-  if @retries_at_risk[@verdicts.size].get(row) is some(at) and at >= (restored_by else 0) {
+  if @retries_at_risk.get(@verdicts.size)?.get(row) is some(at) and at >= (restored_by else 0) {
     return :written_since(row, @later.entries[at].position)
   }
 
@@ -235,7 +235,15 @@ pub fn classify(stranded: [Entry], later: [Entry], choices: [Choice]) -> List<Ve
 
   work = LaterWork(later)
   matches = match_all(stranded, work, choices)
-  retries_at_risk = find_retries_at_risk(stranded, later, matches)
+
+  // Only a decision can put a retry at risk, so a first round doesn't pay for looking.
+  is_first_round = choices.all(choice => choice is :undecided)
+  retries_at_risk = if is_first_round {
+    List<Map<Row, Size>>()
+  } else {
+    find_retries_at_risk(stranded, later, matches)
+  }
+
   var review = Review { stranded, later: work, choices, matches, retries_at_risk }
   while review.verdicts.size < stranded.size { review.judge_next() }
   review.verdicts
