@@ -154,8 +154,6 @@ proof fn retry_was_overwritten(
   claim any newer in retry + 1..later.size { later[newer].writes.has(row) }
   decreases at
 
-  prove rules.is_clear(stranded, later, choices, verdicts[..at], row)
-
   if rules.last_base_writer(stranded, choices, verdicts[..at], row) is some(writer)
       and verdicts[writer] is :recoverable {
     retry_was_overwritten(stranded, later, choices, verdicts, writer, retry, row)
@@ -176,8 +174,6 @@ proof fn work_was_dealt_with(
   require verdicts[at] is :recoverable
   claim is_dealt_with(stranded, later, choices, verdicts, at, work, row)
   decreases at
-
-  prove rules.is_clear(stranded, later, choices, verdicts[..at], row)
 
   if rules.last_base_writer(stranded, choices, verdicts[..at], row) is some(writer)
       and verdicts[writer] is :recoverable {
