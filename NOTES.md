@@ -28,7 +28,7 @@ None.
 - Request keys are taken to be unique. If two customers share one, the lost write is called repeated, and only `differing_rows` shows it.
 - `--old` and `--new` are taken at their word, so swapped servers aren't noticed.
 - A stranded heartbeat is listed and counted like any other transaction.
-- If the new leader has a request twice, the first is the retry. A transaction with that request that's decided `redone` is `done_twice`, whichever entry the decision names.
+- If the new leader has a request twice, the first is the retry. If that transaction is decided `redone`, it's `done_twice`, whichever entry is named.
 - A transaction without a request is only repeated if it's decided `redone`, even if the new leader has the same writes.
 - If the first transaction after the failover is the same on both servers, hash and all, it counts as shared.
 - The same hash at the same position, for different transactions, ends the run with exit code 3, even before the shared entry. So does an unknown field in a page.

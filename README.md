@@ -2,7 +2,8 @@
 
 Reads the transaction logs of an old database leader and its replacement, finds the last entry that
 they share, and writes a plan for reviewing each transaction that was left behind: it's *repeated*,
-*recoverable* or *conflicting*. It changes nothing on either server.
+*recoverable* or *conflicting*. Run it again with your decisions to carry the review on. It changes
+nothing on either server.
 
 ## Running it
 
@@ -17,6 +18,9 @@ That prints the plan, and on standard error its summary:
 
     4 transactions stranded after position 2: 1 repeated, 1 recoverable, 2 conflicting.
 
+**Check which server is which.** Swapped `--old` and `--new` aren't noticed. The new leader's work is
+then listed as stranded, or if it has done none, the plan says that nothing is.
+
 `--out PATH` saves the plan instead, whole or not at all. `--page-size N` sets how many entries are
 asked for at a time (1000). If a server needs a bearer token, set `OLD_LEADER_TOKEN` or
 `NEW_LEADER_TOKEN`. A token is only sent over HTTPS, or to the loopback address.
@@ -28,10 +32,40 @@ asked for at a time (1000). If a server needs a bearer token, set `OLD_LEADER_TO
 | 2 | An option is wrong, or both URLs lead to the same server. |
 | 3 | A log can't be read, or doesn't fit together. |
 | 4 | The plan can't be written. |
+| 5 | The decisions can't be read, or don't fit the logs. There's no plan, and an earlier one is kept. |
 | 141 | The plan was printed to a pipe that had closed. |
 
 All the entries after the shared one are held in memory, and so are any heartbeats that lead up to
 it. With a million small ones after it on each server, a run took 5 seconds and 1.4 GB.
+
+## A second round
+
+In the shop's plan, Bob's order (position 5) conflicts with a later sale, and his gift wrap (6) depends
+on it. Say that you refund him. Put that in decisions.json, with each position and hash from the plan:
+
+    [
+      {"position": 5, "decision": "drop", "note": "refunded",
+       "hash": "f17e8a57c01eb2ba82212791d9459c4eb50fbaad5f02e1d6d90cc897fc772caa"},
+      {"position": 6, "decision": "drop",
+       "hash": "8054a81ef63a14071a4498bd24d2551326a3e4c4c9d599875003288648e1cb92"}
+    ]
+
+Run the same command with `--decisions decisions.json`, and no conflict is left:
+
+    4 transactions stranded after position 2: 1 repeated, 1 recoverable, 0 conflicting, 2 dropped.
+
+Keep adding to the file from round to round, in any order, with at most one decision for a position.
+Any of them may have a `note`.
+
+| `decision` | Also needs | Meaning |
+|---|---|---|
+| `drop` | | It won't be replayed. |
+| `redone` | `new_position` | That entry of the new leader did it by hand. Several transactions may share one. |
+| `approve` | `seen_through` | Replay it in spite of the new leader's work up to and including that position. |
+
+`seen_through` is usually the new leader's `last_position_examined` in the plan that you reviewed. It
+may be the shared entry, while a `new_position` has to come after that. Neither may be beyond the new
+leader's last position examined.
 
 ## What the servers have to send
 
@@ -82,7 +116,8 @@ The first of these rules that fits gives its verdict:
 - `stranded` lists the transactions in the order to replay them, or is null without a shared entry.
   Each has its `position`, `verdict`, `hash`, `request`, `reads` and `writes`. A conflicting one has
   `conflicts`, which name each cause, row and other transaction. A repeated one has `retry`, with the
-  retry's position, the `differing_rows`, and whether the original `depends_on_conflict`.
+  retry's position, the `differing_rows`, and whether the original `depends_on_conflict`, or on a drop.
+  One that was decided has its `decision` and any `note`, whatever its verdict.
 
 ## How it's checked
 
@@ -98,31 +133,45 @@ The first of these rules that fits gives its verdict:
   - The search doesn't refuse them, if equal hashes do mean equal histories.
 
 **Proved of the verdicts** (src/rules.stet and src/replay.stet):
-- Each transaction gets exactly the verdict that the four rules above give it. So work that was built
-  on a repeated transaction is recoverable only if that one's own retry left the same contents.
-- A transaction that depends on a conflicting one, by however long a chain, is never recoverable.
+- Each transaction gets exactly the verdict that the rules above give it. So without an approval, work
+  that was built on a repeated transaction is recoverable only if its retry left the same contents.
+- Whatever is decided, a transaction that depends on a conflicting or dropped one, by however long a
+  chain, is never recoverable.
 - If the recoverable transactions are replayed in order, after the new leader's work that was read,
-  each finds every row that it reads or writes as it was on the old leader.
+  each that wasn't itself approved finds every row that it reads or writes as it was on the old leader.
+- A replay only goes against the new leader's work on a row if its own approval saw that work, or an
+  earlier writer of that row dealt with it: by an approval that saw it, or by a retry that's no older
+  and left the same contents.
+- A replay never overwrites what a later transaction's retry wrote, unless the new leader already has.
 - No recoverable transaction has a request that the new leader has carried out since the shared entry,
   or that an earlier stranded one has.
-- Each cause of a conflict is true of the transaction that it names. A reused request is named as such.
-  Otherwise the causes name all the rows that stand in the way, and no others.
+- Each cause of a conflict is true of the transaction that it names, and isn't excused by an approval.
+  A request that's reused or done twice is named as such. Otherwise the causes name all the rows that
+  stand in the way, and no others.
+
+**Proved of the decisions** (src/decisions_file.stet and src/decisions.stet):
+- They're read before any server is called, and none that was decoded is lost or changed.
+- Each applies only to the transaction with its position and hash. A `redone` names just the entry at
+  `new_position`, and an approval covers just the entries up to `seen_through`.
+- After the search, they're refused exactly when there's a shared entry and one doesn't fit the logs.
 
 **Proved of the plan, before it's turned into JSON** (src/plan.stet and src/plan_rules.stet):
 - It states the last position that was read from each server, and lists each of the old leader's
   positions after the shared entry exactly once. Without a shared entry, nothing is classified.
 - Each item has that transaction's own hash, request, reads and writes, and its verdict, which takes in
   all of the new leader's work that was read. So it has that verdict's causes, or its retry and exactly
-  the rows that differ.
+  the rows that differ. It has the decision and the note for its position, if there are any.
 - An entry keeps the fields that were decoded from its page, with each row's contents spelled as they
-  were sent. The plan that's given to be written is the one made from this run's search.
+  were sent. The plan that's given to be written is the one made from this run's search and decisions.
 
 The proofs are about runs that finish. They don't rule out a crash, which leaves no new plan.
 
 **Only tested:**
 - Asking the right server for the right page over HTTP, the old leader first, and asking again after
   a fault.
-- Decoding the pages, which spellings count as the same contents, and writing the plan as JSON.
+- Decoding the pages and the decisions, which spellings count as the same contents, and writing the
+  plan as JSON.
+- What the message says about a bad decision, and that the order of the list doesn't matter.
 - The summary, and which cause and transaction are named when several are true of one row.
 - The options, the tokens, the exit codes and saving the plan, also under simulated faults.
 
@@ -137,3 +186,4 @@ checks let nothing else through.
 - That `reads` and `writes` are complete. A transaction that scanned a range has to name something
   that an insert there also writes.
 - That an empty page means that there's nothing older.
+- That the entry which a `redone` names really did that work. Only `differing_rows` shows if it didn't.
