@@ -13,7 +13,7 @@ None.
 7. If both logs still have a shared entry, the last one is found.
 8. The plan shows each transaction's own request, reads and writes, since people replay from it.
 9. A decision applies only to the transaction with its position and hash, and an approval never excuses work after `seen_through`.
-10. A replay never undoes a later transaction's retry. Neither an approval nor sharing that entry with an earlier transaction sets its writes aside.
+10. A replay never overwrites what a later transaction's retry wrote, unless the new leader already has. Neither an approval nor sharing that entry with an earlier transaction sets the write aside.
 11. Bad decisions give exit code 5 and no plan.
 
 ## Other rules

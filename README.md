@@ -36,7 +36,8 @@ asked for at a time (1000). If a server needs a bearer token, set `OLD_LEADER_TO
 | 141 | The plan was printed to a pipe that had closed. |
 
 All the entries after the shared one are held in memory, and so are any heartbeats that lead up to
-it. With a million small ones after it on each server, a run took 5 seconds and 1.4 GB.
+it. With a million small ones after it on each server, a run took 5 seconds and 1.4 GB. A decision
+for each of them adds about a second and 150 MB.
 
 ## A second round
 
@@ -94,18 +95,30 @@ An entry is *shared* if both servers send it alike in all of those fields, from 
 A stranded transaction *depends on* an earlier one if it read or wrote a row which that one wrote.
 The first of these rules that fits gives its verdict:
 
-1. **Conflicting** (`request_reused`), if an earlier stranded transaction has the same request.
-2. **Repeated**, if the new leader has carried out its request since the shared entry.
-3. **Conflicting**, if any one of its rows has one of these causes:
+1. If it's decided `redone`, it's **repeated**, and that entry is its retry. But it's **conflicting**
+   (`done_twice`) if another of the new leader's entries since the shared one has its request.
+2. **Repeated**, if the new leader has carried out its request since the shared entry, and no earlier
+   stranded transaction has that request.
+3. **Dropped**, if it's decided `drop`.
+4. **Conflicting** (`request_reused`), if an earlier stranded transaction has the same request.
+5. **Conflicting**, if any one of its rows has one of these causes:
    - `depends_on_conflict`: the row was written by a conflicting transaction, or by a repeated one
-     that depends on a conflict, however indirectly.
+     that depends on a conflicting or dropped one, however indirectly.
+   - `depends_on_dropped`: the row was written by a dropped transaction.
    - `retried_differently`: the row was last written by a repeated transaction, and its retry didn't
      write the same contents.
    - `written_since`: the new leader has written the row.
    - `read_since`: the transaction wrote the row, and the new leader has read it.
 
    If the retry did write the same contents, only the new leader's work after it counts for that row.
-4. **Recoverable** otherwise.
+6. **Recoverable** otherwise.
+
+If a transaction is decided `approve`, the new leader's work up to `seen_through` gives it no
+`retried_differently`, `written_since` or `read_since`. If it's then recoverable, later transactions
+can build on the rows that it writes. They gain nothing for a row that it only reads.
+
+A replay mustn't undo a later transaction's retry. So if such a retry wrote a row that this transaction
+writes, that's `written_since` even if an approval covers it, or an earlier transaction shares it.
 
 ## The plan
 
