@@ -1,25 +1,26 @@
 # Notes
 
 ## Open questions about the spec
-None.
+Should a dependency through an ignored row still count? The ticket for `--ignore` says that a transaction whose only trouble is on ignored rows is recoverable. But SPEC.md and rule 2, which the ticket doesn't name, say that one that depends on a conflicting transaction never is. They clash if a transaction reads or writes an ignored row that a conflicting or dropped one wrote, and there rule 2 is kept: it gets `depends_on_conflict` or `depends_on_dropped` for that row. The price is that one real conflict which wrote a busy stock row holds back every later transaction on that row, until it's approved or redone. Dropping it doesn't free them. To free them, SPEC.md and rule 2 would have to leave ignored rows out of "depends on".
 
 ## Rules that must always hold
 1. Every stranded transaction is in the plan exactly once, with one verdict for the whole of it.
-2. Whatever is decided, a transaction that depends on a conflicting or dropped one, however indirectly, is never called recoverable.
-3. Whatever is decided, a replay never repeats a request that was carried out after the shared entry: one that was retried is never called recoverable. And none is written off as repeated unless the new leader has its request, or the reviewer names the entry that redid it.
-4. Replaying the recoverable transactions never overwrites or ignores what customers have done on the new leader, except as an approval allows. Once a retry has left a row just as its original did, only the work after that retry counts. Each replayed transaction that wasn't itself approved finds its rows as they were on the old leader.
+2. Whatever is decided or ignored, a transaction that depends on a conflicting or dropped one, however indirectly, is never called recoverable.
+3. Whatever is decided or ignored, a replay never repeats a request that was carried out after the shared entry: one that was retried is never called recoverable. And none is written off as repeated unless the new leader has its request, or the reviewer names the entry that redid it.
+4. On a row that isn't ignored, replaying the recoverable transactions never overwrites or disregards what customers have done on the new leader, except as an approval allows. Once a retry has left a row just as its original did, only the work after that retry counts. Each replayed transaction that wasn't itself approved finds those of its rows as they were on the old leader.
 5. Matching position numbers alone never prove shared history. An entry isn't shared if anything that was read shows a difference before it. Without a shared entry, nothing is classified.
 6. The plan states the last position that it examined on each server, and skips nothing between there and the shared entry.
 7. If both logs still have a shared entry, the last one is found.
-8. The plan shows each transaction's own request, reads and writes, since people replay from it.
+8. The plan shows each transaction's own request, reads and writes, ignored or not, since people replay from it.
 9. A decision applies only to the transaction with its position and hash, and an approval never excuses work after `seen_through`.
-10. A replay never overwrites what a later transaction's retry wrote, unless the new leader already has. Neither an approval nor sharing that entry with an earlier transaction sets the write aside.
+10. A replay never overwrites what a later transaction's retry wrote to a row that isn't ignored, unless the new leader already has. Neither an approval nor sharing that entry with an earlier transaction sets the write aside.
 11. Bad decisions give exit code 5 and no plan.
+12. A row is ignored just if its name begins with one of the `--ignore` prefixes, and the plan lists those. An empty prefix gives exit code 2, before any server is called.
 
 ## Other rules
 - The servers have the API that README.md defines. A real database needs an adapter that serves it.
 - A row whose contents repeat a name, or are over 10,000 levels deep, ends the run with exit code 3.
-- It's a conflict even if the new leader only read a row that a stranded transaction wrote, since it acted on a value that should have changed.
+- It's a conflict even if the new leader only read a row that a stranded transaction wrote, since it acted on a value that should have changed. That doesn't hold for an ignored row.
 - A retry that had a different result is still a repeat, since the customer has had the new answer.
 - "The last position it examined" is stated both ways: each server's newest entry, and where the backward search stopped.
 - A matching hash is trusted for the history that wasn't read. If hashes don't cover their history, a difference on a page that wasn't read is missed, and the plan may say that nothing is stranded.
@@ -40,7 +41,10 @@ None.
 - Any whole number in a decision is checked after the search, so position 0 is "not stranded". If several decisions don't fit the logs, the lowest position is named.
 - A `note` that's null is no note.
 - A dropped or redone transaction still counts as a use of its request, so a later one with that request is `request_reused`. Redoing the later one doesn't make the earlier one repeated.
-- If several transactions share a retry, each one's `differing_rows` has the rows that the entry wrote for the others.
+- If several transactions share a retry, one's `differing_rows` leaves out a row that it didn't write and another of them did. Only those that are repeated count, whether by their request or by a decision.
 - A later transaction's retry doesn't stand in a replay's way if the new leader then overwrote that row with a faithful retry of the write that the replay builds on.
 - A row has one cause. `retried_differently` comes before `written_since`, and that before `read_since`. The last two name the newest entry that still counts.
 - If `--out` is the decisions file, the run ends with exit code 2, so that the plan doesn't replace the decisions.
+- What the new leader did with an ignored row gives no conflict, and the row is never in `differing_rows`.
+- The search for the shared entry compares whole entries, ignored rows included.
+- A prefix that another one covers is still listed in `ignored`.
