@@ -92,12 +92,35 @@ table word_for(action: Action) -> Decided {
   :approve(_) => :approve
 }
 
-fn retry_for(entry: Entry, verdict: Verdict, later: [Entry]) -> Retry? {
+// Leads from each retry's index to the rows that it wrote, and none of its originals did. Many
+// transactions may share one large retry, so these are only looked for once.
+type ExtraRows = Map<Size, List<Row>>
+
+fn find_extra_rows(fork: Fork, verdicts: [Verdict]) -> ExtraRows {
+  var accounted_for = Set<(Size, Row)>()
+  for at, verdict in verdicts {
+    :repeated(retry, _) = verdict else continue
+    for row, _ in fork.stranded[at].writes { accounted_for.add((retry, row)) }
+  }
+
+  var extra_rows: ExtraRows = Map()
+  for verdict in verdicts {
+    :repeated(retry, _) = verdict else continue
+    if extra_rows.has(retry) { continue }
+    extra_rows[retry] =
+      fork.later[retry].writes.keys().filter(row => not accounted_for.has((retry, row)))
+  }
+
+  extra_rows
+}
+
+fn retry_for(entry: Entry, verdict: Verdict, later: [Entry], extra_rows: ExtraRows) -> Retry? {
   :repeated(at, depends_on_conflict) = verdict else return none
   retry = later[at]
+  changed_rows = entry.writes.keys().filter(row => retry.wrote(row) != entry.wrote(row))
   Retry {
     new_position: retry.position,
-    differing_rows: entry.differing_rows(retry),
+    differing_rows: changed_rows + extra_rows[at],
     depends_on_conflict,
   }
 }
@@ -110,10 +133,10 @@ fn raw_writes(entry: Entry) -> Map<Row, RawJson> {
   writes
 }
 
-fn item_for(entry: Entry, verdict: Verdict, later: [Entry], decisions: Decisions) -> Item {
+fn item_for(entry: Entry, verdict: Verdict, take retry: Retry?, decisions: Decisions) -> Item {
   claim plan_rules.shows_entry(result, entry)
   claim plan_rules.shows_decision(result, decisions)
-  claim plan_rules.shows_verdict(result, entry, verdict, later)
+  claim plan_rules.shows_verdict(result, verdict) and identical(result.retry, old retry)
 
   decision = decisions.get(entry.position)
   Item {
@@ -121,7 +144,7 @@ fn item_for(entry: Entry, verdict: Verdict, later: [Entry], decisions: Decisions
     verdict: class_of(verdict),
     decision: decision.map(given => word_for(given.action)),
     note: decision?.note,
-    retry: retry_for(entry, verdict, later),
+    retry,
     conflicts: if verdict is :conflicting(all) { all.map(each => reason_for(each)) } else { none },
     hash: entry.hash,
     request: entry.request,
@@ -140,8 +163,11 @@ fn items_for(fork: Fork, decisions: Decisions) -> List<Item> {
 
   var items = List<Item>()
   verdicts = classify(fork.stranded, fork.later, choices_for(decisions, fork))
+  extra_rows = find_extra_rows(fork, verdicts)
   for at, verdict in verdicts {
-    items.push(item_for(fork.stranded[at], verdict, fork.later, decisions))
+    entry = fork.stranded[at]
+    retry = retry_for(entry, verdict, fork.later, extra_rows)
+    items.push(item_for(entry, verdict, retry, decisions))
   }
 
   items

@@ -191,6 +191,36 @@ test "a retry that two transactions share isn't undone by one between them" {
     == `[{"cause":"depends_on_conflict","row":"a","old_position":4}]`
 }
 
+// Returns each stranded transaction's `differing_rows` in one line, or "-" if it isn't repeated.
+fn differences(plan: Plan) -> List<Text> {
+  items = plan.stranded else panic("there's a shared entry")
+  items.map(item => if item.retry is some(retry) { retry.differing_rows.join(" ") } else { "-" })
+}
+
+test "a shared retry doesn't differ by the rows of its other originals" {
+  actions: List<(Int, Action)> = [(2, :redone(2)), (3, :redone(2))]
+  plan = plan_for(["z=1", "a=1", "b=1"], ["z=1", "a=1 b=2 c=1"], actions)
+  expect differences(plan) == ["c", "b c"]
+}
+
+test "a row that several originals wrote differs for each that the retry doesn't match" {
+  plan = plan_for(
+    ["z=1", "#p a=1 b=1", "a=2", "a c=1"],
+    ["z=1", "#p e=1 c=1 a=2 d=1"],
+    [(3, :redone(2)), (4, :redone(2))],
+  )
+  expect differences(plan) == ["a b e d", "e d", "e d"]
+}
+
+test "only a repeated transaction with the same retry accounts for a row" {
+  old_log = ["z=1", "a=1", "#p b=1"]
+  new_log = ["z=1", "a=1 b=1", "#p b=1"]
+  expect differences(plan_for(old_log, new_log, [(2, :redone(2))])) == ["b", ""]
+
+  // The second was done twice, so it isn't repeated.
+  expect differences(plan_for(old_log, new_log, [(2, :redone(2)), (3, :redone(2))])) == ["b", "-"]
+}
+
 test "a decision has to be for a stranded position" {
   position = each(Int.min_value(), 0, 1, 5, Int.max_value())
   expect decided([(position, :drop)]) fails Misfit { problem: :not_stranded, .. }

@@ -5,7 +5,7 @@ import ./classify { Conflict, Verdict }
 import ./decisions { Decisions }
 import ./fork { Fork }
 import ./log { Entry, Row }
-import ./plan { Item, Reason }
+import ./plan { Item, Reason, Retry }
 
 pub spec fn shows_all(
   items: [Item],
@@ -16,7 +16,8 @@ pub spec fn shows_all(
   items.size == fork.stranded.size and items.size == verdicts.size and every at, item in items {
     shows_entry(item, fork.stranded[at])
       and shows_decision(item, decisions)
-      and shows_verdict(item, fork.stranded[at], verdicts[at], fork.later)
+      and shows_verdict(item, verdicts[at])
+      and shows_retry(item.retry, fork, verdicts, at)
   }
 }
 
@@ -44,27 +45,41 @@ pub spec fn shows_decision(item: Item, decisions: Decisions) -> Bool {
   }
 }
 
-pub spec fn shows_verdict(item: Item, entry: Entry, verdict: Verdict, later: [Entry]) -> Bool {
+pub spec fn shows_verdict(item: Item, verdict: Verdict) -> Bool {
   match verdict {
-    :recoverable => item.verdict is :recoverable and item.retry is none and item.conflicts is none
-    :dropped => item.verdict is :dropped and item.retry is none and item.conflicts is none
-    :repeated(at, depends_on_conflict) => item.verdict is :repeated
-      and item.conflicts is none
-      and item.retry is some(retry)
-      and later.get(at) is some(other)
-      and retry.new_position == other.position
-      and retry.depends_on_conflict == depends_on_conflict
-      and are_differences(retry.differing_rows, entry, other)
+    :recoverable => item.verdict is :recoverable and item.conflicts is none
+    :dropped => item.verdict is :dropped and item.conflicts is none
+    :repeated(_, _) => item.verdict is :repeated and item.conflicts is none
     :conflicting(conflicts) => item.verdict is :conflicting
-      and item.retry is none
       and item.conflicts is some(reasons)
       and reasons.size == conflicts.size
       and every at, reason in reasons { shows_conflict(reason, conflicts[at]) }
   }
 }
 
-pub spec fn are_differences(rows: [Row], original: Entry, retry: Entry) -> Bool {
-  every row: Row { rows.has(row) == (original.wrote(row) != retry.wrote(row)) }
+// A row differs if the two didn't leave it alike, unless it's only another original's.
+pub spec fn shows_retry(shown: Retry?, fork: Fork, verdicts: [Verdict], at: Int) -> Bool {
+  some(:repeated(index, depends_on_conflict)) = verdicts.get(at) else return shown is none
+  original = fork.stranded.get(at) else return false
+  redo = fork.later.get(index) else return false
+  shown is some(retry)
+    and retry.new_position == redo.position
+    and retry.depends_on_conflict == depends_on_conflict
+    and every row: Row {
+      retry.differing_rows.has(row)
+        == (original.wrote(row) != redo.wrote(row)
+          and (original.writes.has(row) or not an_original_wrote(fork, verdicts, index, row)))
+    }
+}
+
+// Whether a repeated transaction whose retry is fork.later[retry] wrote this row.
+pub spec fn an_original_wrote(fork: Fork, verdicts: [Verdict], retry: Int, row: Row) -> Bool {
+  any at, verdict in verdicts {
+    verdict is :repeated(index, _)
+      and index == retry
+      and at < fork.stranded.size
+      and fork.stranded[at].writes.has(row)
+  }
 }
 
 spec fn shows_conflict(reason: Reason, conflict: Conflict) -> Bool {

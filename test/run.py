@@ -31,6 +31,10 @@ def write_decisions(entries, decisions):
     pathlib.Path("decisions.json").write_text(json.dumps(listed))
 
 
+def last_plan():
+    return json.loads(pathlib.Path("plan.json").read_text())
+
+
 def review(stranded, later, shared=SHARED, handler=Pages, decisions=None):
     """`decisions` leads from an index into `stranded` to that decision's own fields."""
     with make_server(0, shared + stranded, shared + later) as server:
@@ -44,7 +48,7 @@ def review(stranded, later, shared=SHARED, handler=Pages, decisions=None):
         subprocess.run(command, check=True, timeout=300)
         server.shutdown()
 
-    plan = json.loads(pathlib.Path("plan.json").read_text())
+    plan = last_plan()
     assert plan["last_shared_entry"]["position"] == len(shared)
     assert plan["old_leader"]["last_position_examined"] == len(shared) + len(stranded)
     assert plan["new_leader"]["last_position_examined"] == len(shared) + len(later)
@@ -81,6 +85,13 @@ assert review(stranded, later, decisions=dict(enumerate(redone + approved))) == 
 
 # If it's the second half that were redone, replaying the first would undo them.
 assert review(stranded, later, decisions=dict(enumerate(approved + redone))) == ["conflicting"] * half + ["repeated"] * half
+
+# One entry redid them all, and wrote one row more. Only that one differs, so the plan stays small.
+stranded = [transaction(None, [], {f"orders/{n}": n}) for n in range(half)]
+later = [transaction(None, [], {"audit": 1} | {f"orders/{n}": n for n in range(half)})]
+redone = [{"decision": "redone", "new_position": len(SHARED) + 1}] * half
+assert review(stranded, later, decisions=dict(enumerate(redone))) == ["repeated"] * half
+assert all(item["retry"]["differing_rows"] == ["audit"] for item in last_plan()["stranded"])
 
 # The database was idle before the failover, so the search reads back through all of its heartbeats.
 idle = SHARED + [transaction(None, [], {})] * length
