@@ -1,5 +1,6 @@
 // Decides which stranded transactions still apply on the new leader.
 import ./decisions { Choice, are_in_range }
+import ./ignored_rows { Prefix, is_ignored }
 import ./later_work { LaterWork, lists_last_writes, note_writes }
 import ./log { Entry, Position, Row }
 import ./retries { Match, find_retries_at_risk, is_match, lists_retries_at_risk, match_all }
@@ -32,6 +33,7 @@ type Review {
   stranded: [Entry],
   later: LaterWork,
   choices: [Choice],
+  ignored: [Prefix],
   matches: List<Match>,
   retries_at_risk: List<Map<Row, Size>>,
   verdicts: List<Verdict> = [],
@@ -50,7 +52,7 @@ type Review {
     lists_retries_at_risk(@stranded, @later.entries, @matches, at, index)
   }
   claim every at, verdict in @verdicts {
-    rules.all_hold(@stranded, @later.entries, @choices, @verdicts[..at], verdict)
+    rules.all_hold(@stranded, @later.entries, @choices, @ignored, @verdicts[..at], verdict)
   }
   claim every row, source in @last_writers {
     if @verdicts[source] is :repeated(retry, _) {
@@ -70,16 +72,23 @@ fn Review.conflict_on(self, row: Str, is_written: Bool) -> Conflict? {
       and @matches[@verdicts.size] is :unmatched
       and rules.touches(entry, row)
       and entry.writes.has(row) == is_written {
-    (result is none) == rules.is_clear(@stranded, @later.entries, @choices, @verdicts, row)
+    (result is not none)
+      == rules.is_in_the_way(@stranded, @later.entries, @choices, @ignored, @verdicts, row)
   }
 
-  claim if result is some(conflict) { rules.row_of(conflict) == row }
+  claim if result is some(conflict) {
+    rules.row_of(conflict) == row and rules.is_allowed_cause(@ignored, conflict)
+  }
+
   claim if result is some(conflict)
       and @stranded.get(@verdicts.size) is some(entry)
       and @matches[@verdicts.size] is :unmatched
       and entry.writes.has(row) == is_written {
     rules.is_true(@stranded, @later.entries, @choices, @verdicts, conflict)
   }
+
+  // Rebuilding a row doesn't mend what was built on a transaction that won't be replayed.
+  if is_ignored(@ignored, row) and not @is_held_back(row) { return none }
 
   source = @last_writers.get(row) else return @clash(row, is_written, restored_by: none)
   writer = @stranded[source]
@@ -186,7 +195,7 @@ fn Review.depends_on_conflict(self, entry: Entry) -> Bool {
 
 fn Review.judge(self, entry: Entry) -> Verdict {
   proved require @verdicts.size < @stranded.size and identical(entry, @stranded[@verdicts.size])
-  claim rules.all_hold(@stranded, @later.entries, @choices, @verdicts, result)
+  claim rules.all_hold(@stranded, @later.entries, @choices, @ignored, @verdicts, result)
 
   match @matches[@verdicts.size] {
     :retried(retry) => :repeated(retry, @depends_on_conflict(entry))
@@ -226,11 +235,16 @@ fn Review.judge_next(edit self) {
 }
 
 // Returns a verdict for each of `stranded`. Both logs begin after the shared entry, oldest first.
-pub fn classify(stranded: [Entry], later: [Entry], choices: [Choice]) -> List<Verdict> {
+pub fn classify(
+  stranded: [Entry],
+  later: [Entry],
+  choices: [Choice],
+  ignored: [Prefix],
+) -> List<Verdict> {
   proved require are_in_range(choices, stranded, later)
   claim result.size == stranded.size
   claim every at, verdict in result {
-    rules.all_hold(stranded, later, choices, result[..at], verdict)
+    rules.all_hold(stranded, later, choices, ignored, result[..at], verdict)
   }
 
   work = LaterWork(later)
@@ -244,7 +258,7 @@ pub fn classify(stranded: [Entry], later: [Entry], choices: [Choice]) -> List<Ve
     find_retries_at_risk(stranded, later, matches)
   }
 
-  var review = Review { stranded, later: work, choices, matches, retries_at_risk }
+  var review = Review { stranded, later: work, choices, ignored, matches, retries_at_risk }
   while review.verdicts.size < stranded.size { review.judge_next() }
   review.verdicts
 }

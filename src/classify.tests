@@ -1,9 +1,14 @@
 import ./samples { log_of }
 
 // `first` has the choices for the first transactions, and the rest are undecided.
-fn verdicts(stranded: [Str], later: [Str], first: [Choice] = []) -> List<Verdict> {
+fn verdicts(
+  stranded: [Str],
+  later: [Str],
+  first: [Choice] = [],
+  ignored: [Prefix] = [],
+) -> List<Verdict> {
   choices = List.filled_by(stranded.size, at => first.get(at) else Choice.undecided)
-  classify(log_of(stranded), log_of(later), choices)
+  classify(log_of(stranded), log_of(later), choices, ignored)
 }
 
 test "work on rows that the new leader left alone is recoverable" {
@@ -227,4 +232,53 @@ test "an approved replay may read what a later retry wrote, and overwrite an ear
 test "a later retry isn't at risk once an earlier transaction's retry has restored the row" {
   choices: List<Choice> = [:undecided, each(Choice.undecided, Choice.approve(2))]
   expect verdicts(["#p a=1", "a=2", "#q a=3"], ["#q a=3", "#p a=1"], choices)[1] == :recoverable
+}
+
+// ## Ignored rows
+
+test "nothing that the new leader did with an ignored row is a conflict" {
+  stranded = [each("s/a b=1", "s/a=1 b=1"), "s/a b"]
+  expect verdicts(stranded, [each("s/a=9", "s/a s/a=null")], ignored: ["s/"])
+    == [:recoverable, :recoverable]
+  expect verdicts(["s/a=1"], ["s/a"], ignored: ["s/"]) == [:recoverable]
+  expect verdicts(["#p s/a=1", "s/a b=1"], [each("#p s/a=2", "#p")], ignored: ["s/"])
+    == [:repeated(0, false), :recoverable]
+}
+
+test "a transaction's other rows still conflict, and only those are named" {
+  expect verdicts(["s/a=1 b=1 c=1"], ["s/a=9 b=9 c"], ignored: ["s/"])
+    == [:conflicting([:written_since("b", 1), :read_since("c", 1)])]
+}
+
+test "a replay may overwrite what a later transaction's retry wrote to an ignored row" {
+  expect verdicts(
+    ["s/a=1", "#p s/a=2"],
+    ["#p s/a=2"],
+    [each(Choice.undecided, Choice.approve(1))],
+    ["s/"],
+  ) == [:recoverable, :repeated(0, false)]
+  expect verdicts(["s/a=1 b=1", "#p s/a=2 b=2"], ["#p s/a=2 b=2"], [:approve(1)], ["s/"])[0]
+    == :conflicting([:written_since("b", 1)])
+}
+
+test "a conflict or a drop still spreads through an ignored row" {
+  stranded = ["s/a=1 x=1", each("s/a b=1", "s/a=2 b=1"), "b"]
+  expect verdicts(stranded, ["x=9"], ignored: ["s/"]) == [
+    :conflicting([:written_since("x", 1)]),
+    :conflicting([:depends_on_conflict("s/a", 1)]),
+    :conflicting([:depends_on_conflict("b", 2)]),
+  ]
+  expect verdicts(stranded, ["x=9"], [:drop], ["s/"])[1]
+    == :conflicting([:depends_on_dropped("s/a", 1)])
+  expect verdicts(stranded, ["x=9"], [:approve(1)], ["s/"])
+    == [:recoverable, :recoverable, :recoverable]
+  expect verdicts(["s/a=1", "#p s/a b=1", "b"], ["#p s/a b=1"], [:drop], ["s/"])
+    == [:dropped, :repeated(0, true), :conflicting([:depends_on_conflict("b", 2)])]
+}
+
+test "a request counts even if all of its transaction's rows are ignored" {
+  expect verdicts(["#p s/a=1", "#p s/b=1"], ["#p s/a=2"], ignored: ["s/"])
+    == [:repeated(0, false), :conflicting([:request_reused(1)])]
+  expect verdicts(["#p s/a=1"], ["s/a=1", "#p s/a=1"], [:redone(0)], ["s/"])
+    == [:conflicting([:done_twice(2)])]
 }

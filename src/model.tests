@@ -2,6 +2,7 @@
 import random
 import ./classify { Verdict, classify }
 import ./decisions { Choice }
+import ./ignored_rows { Prefix }
 import ./log { Entry }
 import ./samples { log_of }
 
@@ -27,9 +28,17 @@ fn random_choice(edit rng: random.Rng, later_size: Size) -> Choice {
   }
 }
 
+// No row's name begins with another's, so each of these matches just one row.
+fn random_prefixes(edit rng: random.Rng) -> List<Prefix> {
+  var prefixes = List<Prefix>()
+  for _ in 0..=rng.below(3) { prefixes.push(rows[rng.below(rows.size)]) }
+  prefixes
+}
+
 // About half of the new leader's transactions are copies of stranded ones. Each failover is checked
-// with no decisions, and then with some.
-fn for_many_failovers(seed: u64, check: fn([Entry], [Entry], [Choice])) {
+// with no decisions, and then with some. Each of those is checked with no rows ignored, and with
+// some.
+fn for_many_failovers(seed: u64, check: fn([Entry], [Entry], [Choice], [Prefix])) {
   var rng = random.new(seed)
   for _ in 0..30 {
     var stranded = List<Text>(), later = List<Text>()
@@ -43,7 +52,8 @@ fn for_many_failovers(seed: u64, check: fn([Entry], [Entry], [Choice])) {
     new_log = log_of(later.map(words => words[..]))
     var choices = List.filled(stranded.size, Choice.undecided)
     for _ in 0..5 {
-      check(old_log, new_log, choices)
+      check(old_log, new_log, choices, [])
+      check(old_log, new_log, choices, random_prefixes(edit rng))
       for edit choice in choices { choice = random_choice(edit rng, later.size) }
     }
   }
@@ -51,6 +61,10 @@ fn for_many_failovers(seed: u64, check: fn([Entry], [Entry], [Choice])) {
 
 fn rows_of(entry: Entry) -> List<Text> {
   rows.filter(row => entry.reads.has(row) or entry.writes.has(row))
+}
+
+fn heeded_rows(entry: Entry, ignored: [Prefix]) -> List<Text> {
+  rows_of(entry).filter(row => not ignored.any(prefix => prefix == row))
 }
 
 fn same_request(a: Entry, b: Entry) -> Bool { a.request is not none and a.request == b.request }
@@ -87,7 +101,13 @@ fn retry_of(stranded: [Entry], later: [Entry], choices: [Choice], at: Int) -> Si
   later.find_where(other => same_request(entry, other))
 }
 
-fn expected_class(stranded: [Entry], later: [Entry], choices: [Choice], classes: [Class]) -> Class {
+fn expected_class(
+  stranded: [Entry],
+  later: [Entry],
+  choices: [Choice],
+  ignored: [Prefix],
+  classes: [Class],
+) -> Class {
   at = classes.size
   entry = stranded[at]
   is_reused = stranded[..at].any(other => same_request(entry, other))
@@ -96,7 +116,8 @@ fn expected_class(stranded: [Entry], later: [Entry], choices: [Choice], classes:
   if choices[at] is :drop { return :dropped }
   if is_reused or rests_on_conflict(stranded, classes, at) { return :conflicting }
 
-  is_blocked = rows_of(entry).any(row => row_blocks(stranded, later, choices, classes, row))
+  is_blocked =
+    heeded_rows(entry, ignored).any(row => row_blocks(stranded, later, choices, classes, row))
   if is_blocked { :conflicting } else { :recoverable }
 }
 
@@ -141,13 +162,13 @@ fn row_blocks(
 }
 
 test "the verdicts match a slow model" (seed: u64) {
-  for_many_failovers(seed, (stranded, later, choices) => {
+  for_many_failovers(seed, (stranded, later, choices, ignored) => {
     var expected = List<Class>()
     for _ in stranded {
-      expected.push(expected_class(stranded, later, choices, expected))
+      expected.push(expected_class(stranded, later, choices, ignored, expected))
     }
 
-    expect classify(stranded, later, choices).map(verdict => class_of(verdict)) == expected
+    expect classify(stranded, later, choices, ignored).map(verdict => class_of(verdict)) == expected
   })
 }
 
@@ -162,15 +183,16 @@ fn Database.apply(edit self, entry: Entry) {
 test "a replayed transaction finds its request not yet done, and its rows as they were unless approved" (
   seed: u64,
 ) {
-  for_many_failovers(seed, (stranded, later, choices) => {
+  for_many_failovers(seed, (stranded, later, choices, ignored) => {
     var old_leader = Database {}, new_leader = Database {}
     for entry in later { new_leader.apply(entry) }
 
-    for at, verdict in classify(stranded, later, choices) {
+    for at, verdict in classify(stranded, later, choices, ignored) {
       entry = stranded[at]
       if verdict is :recoverable {
         expect choices[at] is :approve(_)
-          or rows_of(entry).all(row => new_leader.values.get(row) == old_leader.values.get(row))
+          or heeded_rows(entry, ignored)
+            .all(row => new_leader.values.get(row) == old_leader.values.get(row))
         if entry.request is some(request) { expect not new_leader.requests.has(request) }
         new_leader.apply(entry)
       }

@@ -158,11 +158,16 @@ fn items_for(fork: Fork, decisions: Decisions) -> List<Item> {
   claim succeeds == all_fit(decisions, fork)
   claim if succeeds {
     choices_for(decisions, fork) returns chosen
-      and plan_rules.shows_all(result, fork, decisions, classify(fork.stranded, fork.later, chosen))
+      and plan_rules.shows_all(
+        result,
+        fork,
+        decisions,
+        classify(fork.stranded, fork.later, chosen, []),
+      )
   }
 
   var items = List<Item>()
-  verdicts = classify(fork.stranded, fork.later, choices_for(decisions, fork))
+  verdicts = classify(fork.stranded, fork.later, choices_for(decisions, fork), [])
   extra_rows = find_extra_rows(fork, verdicts)
   for at, verdict in verdicts {
     entry = fork.stranded[at]
@@ -235,7 +240,12 @@ pub fn make_plan(
   claim if succeeds and (old search).into_fork() returns some(fork) {
     result.stranded is some(items)
       and choices_for(decisions, fork) returns chosen
-      and plan_rules.shows_all(items, fork, decisions, classify(fork.stranded, fork.later, chosen))
+      and plan_rules.shows_all(
+        items,
+        fork,
+        decisions,
+        classify(fork.stranded, fork.later, chosen, []),
+      )
   }
 
   var plan = Plan {

@@ -1,7 +1,9 @@
 // What people rely on when they replay the recoverable transactions. Only the prover uses this. It
-// speaks of what the rows hold, and not of the rules that give the verdicts.
+// speaks of what the rows hold, and not of the rules that give the verdicts. An ignored row
+// will be rebuilt, so nothing is promised of it.
 import ./classify { Verdict, classify }
 import ./decisions { Choice, are_in_range }
+import ./ignored_rows { Prefix }
 import ./log { Entry, Row }
 import ./rules
 
@@ -33,25 +35,34 @@ pub proof fn finds_its_rows_as_they_were(
   stranded: [Entry],
   later: [Entry],
   choices: [Choice],
+  ignored: [Prefix],
   at: Size,
   row: Row,
 ) {
   require are_in_range(choices, stranded, later), at < stranded.size
   require rules.touches(stranded[at], row), not rules.is_approved(choices, at)
-  claim if classify(stranded, later, choices) returns verdicts and verdicts[at] is :recoverable {
+  require not rules.is_ignored(ignored, row)
+  claim if classify(stranded, later, choices, ignored) returns verdicts
+      and verdicts[at] is :recoverable {
     replayed_contents(stranded, later, verdicts[..at], row) == contents(stranded[..at], row)
   }
 
-  verdicts = classify(stranded, later, choices)
+  verdicts = classify(stranded, later, choices, ignored)
   if verdicts[at] is :recoverable {
-    row_is_as_it_was(stranded, later, choices, verdicts, at, row)
+    row_is_as_it_was(stranded, later, choices, ignored, verdicts, at, row)
   }
 }
 
 // No request is replayed twice, or replayed after the new leader has carried it out.
-pub proof fn no_request_runs_twice(stranded: [Entry], later: [Entry], choices: [Choice], at: Size) {
+pub proof fn no_request_runs_twice(
+  stranded: [Entry],
+  later: [Entry],
+  choices: [Choice],
+  ignored: [Prefix],
+  at: Size,
+) {
   require are_in_range(choices, stranded, later), at < stranded.size
-  claim if classify(stranded, later, choices)[at] is :recoverable
+  claim if classify(stranded, later, choices, ignored)[at] is :recoverable
       and stranded[at].request is some(request) {
     every other in later + stranded[..at] { other.request != request }
   }
@@ -62,24 +73,26 @@ pub proof fn no_retry_is_undone(
   stranded: [Entry],
   later: [Entry],
   choices: [Choice],
+  ignored: [Prefix],
   at: Size,
   original: Size,
   row: Row,
 ) {
   require are_in_range(choices, stranded, later), at < original < stranded.size
   require stranded[at].writes.has(row)
-  claim if classify(stranded, later, choices) returns verdicts
+  require not rules.is_ignored(ignored, row)
+  claim if classify(stranded, later, choices, ignored) returns verdicts
       and verdicts[at] is :recoverable
       and verdicts[original] is :repeated(retry, _)
       and later[retry].writes.has(row) {
     any newer in retry + 1..later.size { later[newer].writes.has(row) }
   }
 
-  verdicts = classify(stranded, later, choices)
+  verdicts = classify(stranded, later, choices, ignored)
   if verdicts[at] is :recoverable
       and verdicts[original] is :repeated(retry, _)
       and later[retry].writes.has(row) {
-    retry_was_overwritten(stranded, later, choices, verdicts, at, retry, row)
+    retry_was_overwritten(stranded, later, choices, ignored, verdicts, at, retry, row)
   }
 }
 
@@ -89,19 +102,22 @@ pub proof fn unseen_work_is_not_excused(
   stranded: [Entry],
   later: [Entry],
   choices: [Choice],
+  ignored: [Prefix],
   at: Size,
   work: Size,
   row: Row,
 ) {
   require are_in_range(choices, stranded, later), at < stranded.size, work < later.size
   require rules.clashes_on(stranded[at], later[work], row)
-  claim if classify(stranded, later, choices) returns verdicts and verdicts[at] is :recoverable {
+  require not rules.is_ignored(ignored, row)
+  claim if classify(stranded, later, choices, ignored) returns verdicts
+      and verdicts[at] is :recoverable {
     is_dealt_with(stranded, later, choices, verdicts, at, work, row)
   }
 
-  verdicts = classify(stranded, later, choices)
+  verdicts = classify(stranded, later, choices, ignored)
   if verdicts[at] is :recoverable {
-    work_was_dealt_with(stranded, later, choices, verdicts, at, work, row)
+    work_was_dealt_with(stranded, later, choices, ignored, verdicts, at, work, row)
   }
 }
 
@@ -133,10 +149,11 @@ spec fn follow_the_rules(
   stranded: [Entry],
   later: [Entry],
   choices: [Choice],
+  ignored: [Prefix],
   verdicts: [Verdict],
 ) -> Bool {
   verdicts.size == stranded.size and every at, verdict in verdicts {
-    rules.all_hold(stranded, later, choices, verdicts[..at], verdict)
+    rules.all_hold(stranded, later, choices, ignored, verdicts[..at], verdict)
   }
 }
 
@@ -144,19 +161,21 @@ proof fn retry_was_overwritten(
   stranded: [Entry],
   later: [Entry],
   choices: [Choice],
+  ignored: [Prefix],
   verdicts: [Verdict],
   at: Int,
   retry: Int,
   row: Row,
 ) {
-  require 0 <= at < stranded.size, follow_the_rules(stranded, later, choices, verdicts)
+  require 0 <= at < stranded.size, follow_the_rules(stranded, later, choices, ignored, verdicts)
   require verdicts[at] is :recoverable, rules.would_undo(stranded, later, choices, at, retry, row)
+  require not rules.is_ignored(ignored, row)
   claim any newer in retry + 1..later.size { later[newer].writes.has(row) }
   decreases at
 
   if rules.last_base_writer(stranded, choices, verdicts[..at], row) is some(writer)
       and verdicts[writer] is :recoverable {
-    retry_was_overwritten(stranded, later, choices, verdicts, writer, retry, row)
+    retry_was_overwritten(stranded, later, choices, ignored, verdicts, writer, retry, row)
   }
 }
 
@@ -164,20 +183,22 @@ proof fn work_was_dealt_with(
   stranded: [Entry],
   later: [Entry],
   choices: [Choice],
+  ignored: [Prefix],
   verdicts: [Verdict],
   at: Int,
   work: Int,
   row: Row,
 ) {
-  require 0 <= at < stranded.size, follow_the_rules(stranded, later, choices, verdicts)
+  require 0 <= at < stranded.size, follow_the_rules(stranded, later, choices, ignored, verdicts)
   require 0 <= work < later.size, rules.clashes_on(stranded[at], later[work], row)
   require verdicts[at] is :recoverable
+  require not rules.is_ignored(ignored, row)
   claim is_dealt_with(stranded, later, choices, verdicts, at, work, row)
   decreases at
 
   if rules.last_base_writer(stranded, choices, verdicts[..at], row) is some(writer)
       and verdicts[writer] is :recoverable {
-    work_was_dealt_with(stranded, later, choices, verdicts, writer, work, row)
+    work_was_dealt_with(stranded, later, choices, ignored, verdicts, writer, work, row)
   }
 }
 
@@ -187,14 +208,16 @@ proof fn row_is_as_it_was(
   stranded: [Entry],
   later: [Entry],
   choices: [Choice],
+  ignored: [Prefix],
   verdicts: [Verdict],
   at: Int,
   row: Row,
 ) {
-  require 0 <= at < stranded.size, follow_the_rules(stranded, later, choices, verdicts)
+  require 0 <= at < stranded.size, follow_the_rules(stranded, later, choices, ignored, verdicts)
   require verdicts[at] is :recoverable,
     rules.touches(stranded[at], row),
     not rules.is_approved(choices, at)
+  require not rules.is_ignored(ignored, row)
   claim replayed_contents(stranded, later, verdicts[..at], row) == contents(stranded[..at], row)
 
   prove rules.is_clear(stranded, later, choices, verdicts[..at], row)

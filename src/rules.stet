@@ -4,21 +4,23 @@
 // being judged is the next.
 import ./classify { Conflict, Verdict, classify }
 import ./decisions { Choice, are_in_range }
+import ./ignored_rows { Prefix }
 import ./log { Entry, Row }
 
 pub spec fn all_hold(
   stranded: [Entry],
   later: [Entry],
   choices: [Choice],
+  ignored: [Prefix],
   before: [Verdict],
   verdict: Verdict,
 ) -> Bool {
   spreads_conflicts(stranded, before, verdict)
     and recognizes_retries(stranded, later, choices, before, verdict)
     and obeys_drop(choices, before, verdict)
-    and spares_later_work(stranded, later, choices, before, verdict)
-    and has_cause(stranded, later, choices, before, verdict)
-    and explains_conflict(stranded, later, choices, before, verdict)
+    and spares_later_work(stranded, later, choices, ignored, before, verdict)
+    and has_cause(stranded, later, choices, ignored, before, verdict)
+    and explains_conflict(stranded, later, choices, ignored, before, verdict)
 }
 
 pub spec fn touches(entry: Entry, row: Row) -> Bool {
@@ -225,8 +227,9 @@ pub spec fn spares_retries_from(
   every retry in start..later.size { not would_undo(stranded, later, choices, at, retry, row) }
 }
 
-// Whether the transaction can be replayed, as far as this row goes. It can build on an approved
-// replay, or on a write whose own retry left the same contents or is excused by its approval.
+// Whether the transaction can be replayed, as far as a row that isn't ignored goes. It can build on
+// an approved replay, or on a write whose own retry left the same contents or is excused by its
+// approval.
 pub spec fn is_clear(
   stranded: [Entry],
   later: [Entry],
@@ -249,25 +252,48 @@ pub spec fn is_clear(
     and spares_retries_from(stranded, later, choices, at, retry, row)
 }
 
-// Each row of a recoverable transaction is clear.
+pub spec fn is_ignored(ignored: [Prefix], row: Row) -> Bool {
+  any prefix in ignored { row.starts_with(prefix) }
+}
+
+// An ignored row is only in a replay's way if a transaction that's held back wrote it.
+pub spec fn is_in_the_way(
+  stranded: [Entry],
+  later: [Entry],
+  choices: [Choice],
+  ignored: [Prefix],
+  before: [Verdict],
+  row: Row,
+) -> Bool {
+  if not is_ignored(ignored, row) { return not is_clear(stranded, later, choices, before, row) }
+  any at, verdict in before {
+    is_held_back(verdict) and at < stranded.size and stranded[at].writes.has(row)
+  }
+}
+
+// No row of a recoverable transaction is in the way.
 pub spec fn spares_later_work(
   stranded: [Entry],
   later: [Entry],
   choices: [Choice],
+  ignored: [Prefix],
   before: [Verdict],
   verdict: Verdict,
 ) -> Bool {
   entry = stranded.get(before.size) else return false
   verdict is not :recoverable or every row: Row {
-    if touches(entry, row) { is_clear(stranded, later, choices, before, row) }
+    if touches(entry, row) {
+      not is_in_the_way(stranded, later, choices, ignored, before, row)
+    }
   }
 }
 
-// Nothing conflicts except for its request, or for a row that isn't clear.
+// Nothing conflicts except for its request, or for a row that's in the way.
 pub spec fn has_cause(
   stranded: [Entry],
   later: [Entry],
   choices: [Choice],
+  ignored: [Prefix],
   before: [Verdict],
   verdict: Verdict,
 ) -> Bool {
@@ -275,7 +301,7 @@ pub spec fn has_cause(
   verdict is not :conflicting(_)
     or has_request_conflict(stranded, later, choices, before.size)
     or any row: Row {
-      touches(entry, row) and not is_clear(stranded, later, choices, before, row)
+      touches(entry, row) and is_in_the_way(stranded, later, choices, ignored, before, row)
     }
 }
 
@@ -335,23 +361,31 @@ pub spec fn row_of(conflict: Conflict) -> Row? {
   }
 }
 
+// Nothing that the new leader did with an ignored row is a cause.
+pub spec fn is_allowed_cause(ignored: [Prefix], conflict: Conflict) -> Bool {
+  row = row_of(conflict) else return true
+  not is_ignored(ignored, row) or conflict is :depends_on_conflict(_, _) | :depends_on_dropped(_, _)
+}
+
 // Each cause is true. A request that's reused or done twice is the only one. Otherwise they name
-// just the rows that aren't clear.
+// just the rows that are in the way.
 pub spec fn explains_conflict(
   stranded: [Entry],
   later: [Entry],
   choices: [Choice],
+  ignored: [Prefix],
   before: [Verdict],
   verdict: Verdict,
 ) -> Bool {
   entry = stranded.get(before.size) else return false
   :conflicting(conflicts) = verdict else return true
   (every conflict in conflicts { is_true(stranded, later, choices, before, conflict) })
+    and (every conflict in conflicts { is_allowed_cause(ignored, conflict) })
     and is_reused(stranded, choices, before.size) == (conflicts is [:request_reused(_)])
     and is_done_twice(stranded, later, choices, before.size) == (conflicts is [:done_twice(_)])
     and (has_request_conflict(stranded, later, choices, before.size) or every row: Row {
       (any conflict in conflicts { row_of(conflict) == row })
-        == (touches(entry, row) and not is_clear(stranded, later, choices, before, row))
+        == (touches(entry, row) and is_in_the_way(stranded, later, choices, ignored, before, row))
     })
 }
 
@@ -367,14 +401,17 @@ pub proof fn no_chain_recovers(
   stranded: [Entry],
   later: [Entry],
   choices: [Choice],
+  ignored: [Prefix],
   chain: [Size],
 ) {
   require are_in_range(choices, stranded, later), is_chain(stranded, chain), chain.size > 0
-  claim if classify(stranded, later, choices)[chain[0]] is :conflicting(_) | :dropped {
-    every at in chain { classify(stranded, later, choices)[at] is not :recoverable }
+  claim if classify(stranded, later, choices, ignored)[chain[0]] is :conflicting(_) | :dropped {
+    every at in chain {
+      classify(stranded, later, choices, ignored)[at] is not :recoverable
+    }
   }
 
-  verdicts = classify(stranded, later, choices)
+  verdicts = classify(stranded, later, choices, ignored)
   if verdicts[chain[0]] is :conflicting(_) | :dropped {
     chain_is_held_back(stranded, verdicts, chain, chain.size - 1)
   }
