@@ -135,7 +135,7 @@ fn review(options: Options) -> Plan {
     fail Failure.bad_setting("--old and --new both lead to the server {old_name}")
   }
 
-  make_plan(search, decisions, old_name, new_name) catch e { fail Failure.bad_decisions("{e}") }
+  make_plan(search, decisions, [], old_name, new_name) catch e { fail Failure.bad_decisions("{e}") }
 }
 
 fn write_plan(plan: Plan, out: Path?) {
@@ -149,13 +149,13 @@ fn write_plan(plan: Plan, out: Path?) {
 
 fn run(options: Options) -> u8 {
   // What's written is the plan of this run's search, and exit code 0 means that it has verdicts.
-  claim before make_plan(search, _, _, _) {
+  claim before make_plan(search, _, _, _, _) {
     last fork.search returned found and identical(found, search)
   }
 
   // The decisions are read before any server is called, and it's those that the plan is made with.
   claim before fork.search(_) { read_decisions returned _ }
-  claim before make_plan(_, decisions, _, _) {
+  claim before make_plan(_, decisions, _, _, _) {
     last read_decisions returned given and identical(given, decisions)
   }
 

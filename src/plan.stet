@@ -3,6 +3,7 @@ import json { Json, RawJson }
 import ./classify { Conflict, Verdict, classify }
 import ./decisions { Action, Decisions, all_fit, choices_for }
 import ./fork { Fork, Search, is_numbered }
+import ./ignored_rows { Prefix, is_ignored }
 import ./log { Entry, Position, Row }
 import ./plan_rules
 
@@ -14,10 +15,14 @@ pub data Plan {
   new_leader: Examined,
   compared_back_to: Position?,
   last_shared_entry: SharedEntry?,
+  ignored: List<Prefix> = [],  // left out of the JSON if it's empty
   stranded: List<Item>?,
 }
 
-pub Plan is Json { writes_null = true }
+pub Plan is Json {
+  writes_null = true
+  omits_defaults = true
+}
 
 // The position is none if the server's log is empty.
 pub data Examined { server: Text, last_position_examined: Position? }
@@ -92,11 +97,12 @@ table word_for(action: Action) -> Decided {
   :approve(_) => :approve
 }
 
-// Leads from each retry's index to the rows that it wrote, and none of its originals did. Many
-// transactions may share one large retry, so these are only looked for once.
+// Leads from each retry's index to the rows that it wrote, and none of its originals did, apart
+// from ignored ones. Many transactions may share one large retry, so these are only looked for
+// once.
 type ExtraRows = Map<Size, List<Row>>
 
-fn find_extra_rows(fork: Fork, verdicts: [Verdict]) -> ExtraRows {
+fn find_extra_rows(fork: Fork, ignored: [Prefix], verdicts: [Verdict]) -> ExtraRows {
   var accounted_for = Set<(Size, Row)>()
   for at, verdict in verdicts {
     :repeated(retry, _) = verdict else continue
@@ -107,17 +113,24 @@ fn find_extra_rows(fork: Fork, verdicts: [Verdict]) -> ExtraRows {
   for verdict in verdicts {
     :repeated(retry, _) = verdict else continue
     if extra_rows.has(retry) { continue }
-    extra_rows[retry] =
-      fork.later[retry].writes.keys().filter(row => not accounted_for.has((retry, row)))
+    extra_rows[retry] = fork.later[retry].writes.keys()
+      .filter(row => not accounted_for.has((retry, row)) and not is_ignored(ignored, row))
   }
 
   extra_rows
 }
 
-fn retry_for(entry: Entry, verdict: Verdict, later: [Entry], extra_rows: ExtraRows) -> Retry? {
+fn retry_for(
+  entry: Entry,
+  verdict: Verdict,
+  later: [Entry],
+  ignored: [Prefix],
+  extra_rows: ExtraRows,
+) -> Retry? {
   :repeated(at, depends_on_conflict) = verdict else return none
   retry = later[at]
-  changed_rows = entry.writes.keys().filter(row => retry.wrote(row) != entry.wrote(row))
+  changed_rows = entry.writes.keys()
+    .filter(row => retry.wrote(row) != entry.wrote(row) and not is_ignored(ignored, row))
   Retry {
     new_position: retry.position,
     differing_rows: changed_rows + extra_rows[at],
@@ -153,7 +166,7 @@ fn item_for(entry: Entry, verdict: Verdict, take retry: Retry?, decisions: Decis
   }
 }
 
-fn items_for(fork: Fork, decisions: Decisions) -> List<Item> {
+fn items_for(fork: Fork, decisions: Decisions, ignored: [Prefix]) -> List<Item> {
   proved require is_numbered(fork)
   claim succeeds == all_fit(decisions, fork)
   claim if succeeds {
@@ -162,16 +175,17 @@ fn items_for(fork: Fork, decisions: Decisions) -> List<Item> {
         result,
         fork,
         decisions,
-        classify(fork.stranded, fork.later, chosen, []),
+        ignored,
+        classify(fork.stranded, fork.later, chosen, ignored),
       )
   }
 
   var items = List<Item>()
-  verdicts = classify(fork.stranded, fork.later, choices_for(decisions, fork), [])
-  extra_rows = find_extra_rows(fork, verdicts)
+  verdicts = classify(fork.stranded, fork.later, choices_for(decisions, fork), ignored)
+  extra_rows = find_extra_rows(fork, ignored, verdicts)
   for at, verdict in verdicts {
     entry = fork.stranded[at]
-    retry = retry_for(entry, verdict, fork.later, extra_rows)
+    retry = retry_for(entry, verdict, fork.later, ignored, extra_rows)
     items.push(item_for(entry, verdict, retry, decisions))
   }
 
@@ -202,9 +216,18 @@ fn explain_no_fork(compared_back_to: Position?) -> Text {
   "No shared entry was found, so nothing is classified: {reason}."
 }
 
+fn in_order_once(ignored: [Prefix]) -> List<Prefix> {
+  claim plan_rules.lists_each_once(result, ignored)
+
+  var prefixes = ignored.sorted()
+  prefixes.dedup()
+  prefixes
+}
+
 pub fn make_plan(
   take search: Search,
   decisions: Decisions,
+  ignored: [Prefix],
   old_server: Str,
   new_server: Str,
 ) -> Plan {
@@ -230,6 +253,8 @@ pub fn make_plan(
       and (result.stranded is none) == ((old search).shared is none)
   }
 
+  claim if succeeds { plan_rules.lists_each_once(result.ignored, ignored) }
+
   // Each position from the shared entry to the end of the old log is listed exactly once.
   claim if succeeds and result.stranded is some(items) and (old search).shared is some(shared) {
     result.old_leader.last_position_examined == shared + items.size
@@ -244,7 +269,8 @@ pub fn make_plan(
         items,
         fork,
         decisions,
-        classify(fork.stranded, fork.later, chosen, []),
+        ignored,
+        classify(fork.stranded, fork.later, chosen, ignored),
       )
   }
 
@@ -254,12 +280,13 @@ pub fn make_plan(
     new_leader: Examined { server: new_server, last_position_examined: search.new_log.newest() },
     compared_back_to: search.compared_back_to,
     last_shared_entry: none,
+    ignored: in_order_once(ignored),
     stranded: none,
   }
 
   fork = search.into_fork() else return plan
 
-  items = items_for(fork, decisions)
+  items = items_for(fork, decisions, ignored)
   plan.summary = summarize(fork.shared.position, items)
   plan.last_shared_entry = SharedEntry { position: fork.shared.position, hash: fork.shared.hash }
   plan.stranded = items

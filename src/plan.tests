@@ -7,6 +7,7 @@ fn plan_for(
   new_log: [Str],
   actions: [(Int, Action)] = [],
   note: Text? = none,
+  ignored: [Prefix] = [],
 ) -> Plan {
   entries = log_of(old_log)
   var decisions: Decisions = Map()
@@ -15,7 +16,7 @@ fn plan_for(
     decisions[position] = Decision { hash, note, action }
   }
 
-  make_plan(search_logs(entries, log_of(new_log)), decisions, "db-1", "db-2")
+  make_plan(search_logs(entries, log_of(new_log)), decisions, ignored, "db-1", "db-2")
 }
 
 // Returns one member of each stranded transaction as JSON, or "" where it's left out.
@@ -83,7 +84,7 @@ test "without a shared entry, the plan doesn't pass for an empty one" {
 
 test "a log that was trimmed isn't said to differ from its first entry" {
   search = search_logs(log_of(["a=1", "b=1", "c=1"]), log_of(["a=1", "x=1", "y=1"])[1..])
-  expect make_plan(search, Map(), "db-1", "db-2").summary
+  expect make_plan(search, Map(), [], "db-1", "db-2").summary
     .ends_with("the logs differ back to position 2, and one has nothing older.")
 }
 
@@ -232,4 +233,75 @@ test "a decision's positions on the new leader have to be ones that were examine
   expect decided([(2, :approve(0))]) fails Misfit { position: 2, problem: :seen_too_early(1) }
   expect decided([(2, :approve(3))]) fails Misfit { position: 2, problem: :seen_too_late(2) }
   expect members(decided([(2, :approve(1))]), "conflicts") == members(decided([]), "conflicts")
+}
+
+// ## Ignored rows
+
+fn shop_plan(ignored: [Prefix]) -> Plan {
+  plan_for(
+    ["z=1", "stock/a stock/a=4 orders/1=1", "orders/1 notes/1=1", "stock/b=2 stockists/1=1"],
+    ["z=1", "stock/b stock/a=3 stockists/1=9"],
+    ignored: ignored,
+  )
+}
+
+test "ignored rows are left out of the causes, but not out of the reads and writes" {
+  plan = shop_plan(["stock/"])
+  expect members(plan, "verdict") == [`"recoverable"`, `"recoverable"`, `"conflicting"`]
+  expect members(plan, "reads")[0] == `["stock/a"]`
+  expect members(plan, "writes")[0] == `{"stock/a":4,"orders/1":1}`
+  expect members(plan, "conflicts")[2]
+    == `[{"cause":"written_since","row":"stockists/1","new_position":2}]`
+  expect plan.summary
+    == "3 transactions stranded after position 1: 0 repeated, 2 recoverable, 1 conflicting."
+}
+
+test "a prefix needn't end at a slash, and several can be given" {
+  all_recoverable = List<Text>.filled(3, `"recoverable"`)
+  expect members(shop_plan(["stock"]), "verdict") == all_recoverable
+
+  plan = shop_plan(["stockists/", "stock/", "stock/"])
+  expect members(plan, "verdict") == all_recoverable
+  expect json.encode(plan).contains(`"ignored":["stock/","stockists/"]`)
+}
+
+test "a prefix that matches nothing is listed, and changes nothing else" {
+  plan = shop_plan(["Stock/"])
+  expect members(plan, "verdict") == List<Text>.filled(3, `"conflicting"`)
+  expect json.encode(plan).contains(`"ignored":["Stock/"]`)
+  expect json.encode(plan).replace(`"ignored":["Stock/"],`, "") == json.encode(shop_plan([]))
+}
+
+test "the prefixes are listed in byte order, even without a shared entry" {
+  plan = plan_for(["a=1"], ["a=2"], ignored: ["😀", "b", "ab", "Ａ", "a", "B", "b"])
+  expect json.encode(plan).ends_with(`"ignored":["B","a","ab","b","Ａ","😀"],"stranded":null}`)
+}
+
+test "a retry doesn't differ on an ignored row" {
+  old_log = ["z=1", "#p stock/a=4 orders/1=1", "stock/a orders/1 notes/1=1"]
+  new_log = ["z=1", "#p stock/a=2 orders/1=1"]
+  ignoring = plan_for(old_log, new_log, ignored: ["stock/"])
+  expect differences(ignoring) == ["", "-"] and members(ignoring, "verdict")[1] == `"recoverable"`
+
+  heeding = plan_for(old_log, new_log)
+  expect differences(heeding) == ["stock/a", "-"] and not json.encode(heeding).contains("ignored")
+  expect members(heeding, "conflicts")[1]
+    == `[{"cause":"retried_differently","row":"stock/a","old_position":2}]`
+}
+
+test "an ignored row doesn't differ whichever of the two wrote it" {
+  plan = plan_for(["z=1", "#p s/a=1 b=1"], ["z=1", "#p s/c=1 d=1"], ignored: ["s/"])
+  expect differences(plan) == ["b d"]
+}
+
+test "an approved replay may undo a later retry on an ignored row" {
+  plan = plan_for(
+    ["z=1", "stock/a=4 x=1", "#q stock/a=3"],
+    ["z=1", "x=9", "#q stock/a=4"],
+    [(2, :approve(2))],
+    ignored: ["stock/"],
+  )
+  expect members(plan, "verdict") == [`"recoverable"`, `"repeated"`]
+  expect members(plan, "retry")[1]
+    == `{"new_position":3,"differing_rows":[],"depends_on_conflict":false}`
 }

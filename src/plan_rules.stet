@@ -1,23 +1,32 @@
-// What the plan's items promise. Only claims use this, and it calls none of the code that it
+// What the plan promises. Only claims use this, and it calls none of the code that it
 // judges.
 import json { RawJson }
 import ./classify { Conflict, Verdict }
 import ./decisions { Decisions }
 import ./fork { Fork }
+import ./ignored_rows { Prefix }
 import ./log { Entry, Row }
 import ./plan { Item, Reason, Retry }
+import ./rules
+
+pub spec fn lists_each_once(listed: [Prefix], given: [Prefix]) -> Bool {
+  (every prefix in given { listed.has(prefix) })
+    and (every prefix in listed { given.has(prefix) })
+    and every at in 1..listed.size { listed[at - 1] < listed[at] }
+}
 
 pub spec fn shows_all(
   items: [Item],
   fork: Fork,
   decisions: Decisions,
+  ignored: [Prefix],
   verdicts: [Verdict],
 ) -> Bool {
   items.size == fork.stranded.size and items.size == verdicts.size and every at, item in items {
     shows_entry(item, fork.stranded[at])
       and shows_decision(item, decisions)
       and shows_verdict(item, verdicts[at])
-      and shows_retry(item.retry, fork, verdicts, at)
+      and shows_retry(item.retry, fork, ignored, verdicts, at)
   }
 }
 
@@ -57,8 +66,14 @@ pub spec fn shows_verdict(item: Item, verdict: Verdict) -> Bool {
   }
 }
 
-// A row differs if the two didn't leave it alike, unless it's only another original's.
-pub spec fn shows_retry(shown: Retry?, fork: Fork, verdicts: [Verdict], at: Int) -> Bool {
+// A row differs if the two didn't leave it alike, unless it's ignored or only another original's.
+pub spec fn shows_retry(
+  shown: Retry?,
+  fork: Fork,
+  ignored: [Prefix],
+  verdicts: [Verdict],
+  at: Int,
+) -> Bool {
   some(:repeated(index, depends_on_conflict)) = verdicts.get(at) else return shown is none
   original = fork.stranded.get(at) else return false
   redo = fork.later.get(index) else return false
@@ -68,6 +83,7 @@ pub spec fn shows_retry(shown: Retry?, fork: Fork, verdicts: [Verdict], at: Int)
     and every row: Row {
       retry.differing_rows.has(row)
         == (original.wrote(row) != redo.wrote(row)
+          and not rules.is_ignored(ignored, row)
           and (original.writes.has(row) or not an_original_wrote(fork, verdicts, index, row)))
     }
 }
