@@ -1,4 +1,5 @@
-// lost-writes --old URL --new URL [--decisions FILE] [--out FILE] [--page-size N]
+// lost-writes --old URL --new URL [--decisions FILE] [--ignore PREFIX]...
+//   [--out FILE] [--page-size N]
 //
 // Reads the logs of an old database leader and its replacement, and writes a plan for reviewing the
 // transactions that were left behind.
@@ -11,6 +12,7 @@ import web
 import ./decisions { Decisions }
 import ./decisions_file { DecidedTwice, parse_decisions }
 import ./fork { Search, Side }
+import ./ignored_rows { Prefix }
 import ./plan { Plan, make_plan }
 import ./server { PageSize, Server }
 
@@ -20,11 +22,14 @@ data Options {
   old_url: cli.Setting,        // the leader before the failover
   new_url: cli.Setting,        // the leader now
   decisions: cli.File?,        // a JSON list of what the reviewer has decided so far
+  ignore: List<Prefix>,        // ignore the rows whose names begin with this, which you'll rebuild
   out: cli.File?,              // save the plan here, and don't print it
   page_size: PageSize = 1000,  // ask for this many log entries at a time
 }
 
-Options is cli.Cli { old_url as "--old URL", new_url as "--new URL" }
+Options is cli.Cli {
+  old_url as "--old URL", new_url as "--new URL", ignore as "--ignore PREFIX"
+}
 
 // The ways that a run can end without a plan. Each one holds the message for the user.
 type Failure =
@@ -135,7 +140,9 @@ fn review(options: Options) -> Plan {
     fail Failure.bad_setting("--old and --new both lead to the server {old_name}")
   }
 
-  make_plan(search, decisions, [], old_name, new_name) catch e { fail Failure.bad_decisions("{e}") }
+  make_plan(search, decisions, options.ignore, old_name, new_name) catch e {
+    fail Failure.bad_decisions("{e}")
+  }
 }
 
 fn write_plan(plan: Plan, out: Path?) {
@@ -158,6 +165,8 @@ fn run(options: Options) -> u8 {
   claim before make_plan(_, decisions, _, _, _) {
     last read_decisions returned given and identical(given, decisions)
   }
+
+  claim before make_plan(_, _, ignored, _, _) { identical(ignored, options.ignore) }
 
   claim before write_plan(written, _) { last make_plan returned made and identical(made, written) }
   claim if succeeds {

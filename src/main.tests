@@ -411,3 +411,50 @@ test "the plan doesn't replace the decisions" {
     expect read_file("decisions.json") == "[]"
   })
 }
+
+// ## Ignored rows
+
+test "each --ignore counts, and the plan lists them" {
+  with_tool(() => {
+    Peers.set("db-2", ["z=1", "z=2", "stock stock=3", "#pay a=1", "cart=8"])
+    expect compare().stderr.ends_with("1 repeated, 0 recoverable, 3 conflicting.\n")
+    expect compare("--ignore sto").stderr.ends_with("1 repeated, 2 recoverable, 1 conflicting.\n")
+
+    run = compare("--ignore sto --ignore cart --ignore sto")
+    expect run.exit_code == 0
+      and run.stderr.ends_with("1 repeated, 3 recoverable, 0 conflicting.\n")
+    expect json.normalize(json.parse(run.stdout).at("ignored").json()) == `["cart","sto"]`
+  })
+}
+
+test "logs that differ only on an ignored row share no entry" {
+  with_tool(() => {
+    Peers.set("db-1", ["stock=1"])
+    Peers.set("db-2", ["stock=2"])
+    run = compare("--ignore stock")
+    expect run.exit_code == 1 and json.parse(run.stdout).at("ignored").item(0).text() == "stock"
+
+    Peers.weaken_hashes()
+    expect is_refused(compare("--ignore stock"), 3, "the same hash for different transactions")
+  })
+}
+
+test "an empty prefix is refused before any server is called" {
+  with_tool(() => {
+    since = checkpoint()
+    expect is_refused(compare(each(`--ignore ""`, `--ignore stock/ --ignore ""`)), 2, "--ignore")
+    expect since.outgoing_calls("GET /log") == []
+  })
+}
+
+test "with --ignore, other failures keep their exit codes" {
+  with_tool(() => {
+    set_peer("db-1", :down)
+    expect is_refused(
+      compare("--ignore stock/ --ignore sessions/ --ignore stock/"),
+      3,
+      "old leader",
+    )
+    expect is_refused(compare("--ignore stock/ --decisions absent.json"), 5, "absent.json")
+  })
+}

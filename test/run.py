@@ -35,13 +35,14 @@ def last_plan():
     return json.loads(pathlib.Path("plan.json").read_text())
 
 
-def review(stranded, later, shared=SHARED, handler=Pages, decisions=None):
+def review(stranded, later, shared=SHARED, handler=Pages, decisions=None, ignored=()):
     """`decisions` leads from an index into `stranded` to that decision's own fields."""
     with make_server(0, shared + stranded, shared + later) as server:
         server.RequestHandlerClass = handler
         threading.Thread(target=server.serve_forever, daemon=True).start()
         url = f"http://127.0.0.1:{server.server_port}"
         command = [os.environ["PROGRAM"], "--old", f"{url}/old", "--new", f"{url}/new", "--out", "plan.json"]
+        command += [f"--ignore={prefix}" for prefix in ignored]
         if decisions:
             write_decisions(chain(shared + stranded)[len(shared):], decisions)
             command += ["--decisions", "decisions.json"]
@@ -63,6 +64,10 @@ assert review(STRANDED, LATER, handler=BrokenPages) == review(STRANDED, LATER)
 decisions = {2: {"decision": "drop", "note": "refunded"}, 3: {"decision": "drop"}}
 assert review(STRANDED, LATER, decisions=decisions) == ["repeated", "recoverable", "dropped", "dropped"]
 
+# README.md's ignored rows.
+assert review(STRANDED, LATER, ignored=["stock/", "sessions/"]) == ["repeated"] + ["recoverable"] * 3
+assert last_plan()["ignored"] == ["sessions/", "stock/"]
+
 # Every third request is retried, and every third is a link in one long chain from a conflict.
 length = int(sys.argv[1]) if len(sys.argv) > 1 else 60_000
 stranded, later = [], [transaction("first", [], {"chain/0": 0})]
@@ -73,6 +78,7 @@ for n in range(length // 3):
     stranded.append(transaction(f"link-{n}", [f"chain/{n}"], {f"chain/{n + 1}": n}))
     later += [payment] + [transaction(f"visit-{n}-{k}", ["menu"], {f"visits/{n}": k}) for k in range(2)]
 assert review(stranded, later) == ["repeated", "recoverable", "conflicting"] * (length // 3)
+assert review(stranded, later, ignored=["chain/"]) == ["repeated", "recoverable", "recoverable"] * (length // 3)
 
 # Every transaction is decided, and all write one row. The first half were redone, in reverse order.
 half = length // 2
