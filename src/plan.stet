@@ -97,22 +97,33 @@ table word_for(action: Action) -> Decided {
   :approve(_) => :approve
 }
 
-// Leads from each retry's index to the rows that it wrote, and none of its originals did, apart
-// from ignored ones. Many transactions may share one large retry, so these are only looked for
-// once.
+// Returns the indexes of the retries that several transactions share.
+fn find_shared_retries(verdicts: [Verdict], later_size: Size) -> Set<Size> {
+  var is_used = List.filled(later_size, false), shared = Set<Size>()
+  for verdict in verdicts {
+    :repeated(retry, _) = verdict else continue
+    if is_used[retry] { shared.add(retry) }
+    is_used[retry] = true
+  }
+
+  shared
+}
+
+// Leads from each shared retry to the rows that it wrote and none of its originals did, apart from
+// ignored ones. Many transactions may share one large retry, so these are only looked for once.
 type ExtraRows = Map<Size, List<Row>>
 
 fn find_extra_rows(fork: Fork, ignored: [Prefix], verdicts: [Verdict]) -> ExtraRows {
+  shared = find_shared_retries(verdicts, fork.later.size)
   var accounted_for = Set<(Size, Row)>()
   for at, verdict in verdicts {
-    :repeated(retry, _) = verdict else continue
-    for row, _ in fork.stranded[at].writes { accounted_for.add((retry, row)) }
+    if verdict is :repeated(retry, _) and shared.has(retry) {
+      for row, _ in fork.stranded[at].writes { accounted_for.add((retry, row)) }
+    }
   }
 
   var extra_rows: ExtraRows = Map()
-  for verdict in verdicts {
-    :repeated(retry, _) = verdict else continue
-    if extra_rows.has(retry) { continue }
+  for retry in shared {
     extra_rows[retry] = fork.later[retry].writes.keys()
       .filter(row => not accounted_for.has((retry, row)) and not is_ignored(ignored, row))
   }
@@ -129,13 +140,14 @@ fn retry_for(
 ) -> Retry? {
   :repeated(at, depends_on_conflict) = verdict else return none
   retry = later[at]
-  changed_rows = entry.writes.keys()
-    .filter(row => retry.wrote(row) != entry.wrote(row) and not is_ignored(ignored, row))
-  Retry {
-    new_position: retry.position,
-    differing_rows: changed_rows + extra_rows[at],
-    depends_on_conflict,
+  var differing_rows = if extra_rows.get(at) is some(extra) {
+    entry.writes.keys().filter(row => retry.wrote(row) != entry.wrote(row)) + extra
+  } else {
+    entry.differing_rows(retry)
   }
+
+  differing_rows.retain(row => not is_ignored(ignored, row))
+  Retry { new_position: retry.position, differing_rows, depends_on_conflict }
 }
 
 fn raw_writes(entry: Entry) -> Map<Row, RawJson> {

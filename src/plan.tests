@@ -294,6 +294,16 @@ test "an ignored row doesn't differ whichever of the two wrote it" {
   expect differences(plan) == ["b d"]
 }
 
+test "a shared retry doesn't differ on an ignored row" {
+  plan = plan_for(
+    ["z=1", "s/a=1 b=1", "c=1"],
+    ["z=1", "s/a=2 b=2 c=1 s/d=1 e=1"],
+    [(2, :redone(2)), (3, :redone(2))],
+    ignored: ["s/"],
+  )
+  expect differences(plan) == ["b e", "e"]
+}
+
 test "an approved replay may undo a later retry on an ignored row" {
   plan = plan_for(
     ["z=1", "stock/a=4 x=1", "#q stock/a=3"],
