@@ -6,7 +6,7 @@ import ./fork { Fork, Search, is_numbered }
 import ./ignored_rows { Prefix, is_ignored }
 import ./log { Entry, Position, Row }
 import ./plan_rules
-import ./rules
+import ./shared_retries { ExtraRows, find_extra_rows, lists_extra_rows }
 
 // Without a shared entry, `stranded` is null and not empty, so that nobody reads "nothing was
 // lost".
@@ -96,117 +96,6 @@ table word_for(action: Action) -> Decided {
   :drop       => :drop
   :redone(_)  => :redone
   :approve(_) => :approve
-}
-
-spec fn is_only_original(verdicts: [Verdict], at: Int, retry: Size) -> Bool {
-  every other, verdict in verdicts {
-    if verdict is :repeated(index, _) and index == retry { other == at }
-  }
-}
-
-// Returns the indexes of the retries that several transactions share.
-fn find_shared_retries(verdicts: [Verdict], later_size: Size) -> Set<Size> {
-  claim every at, verdict in verdicts {
-    if verdict is :repeated(retry, _) and not result.has(retry) {
-      is_only_original(verdicts, at, retry)
-    }
-  }
-
-  var is_used = List.filled(later_size, false), shared = Set<Size>()
-  for next, verdict in verdicts {
-    invariant is_used.size == later_size and every at, done in verdicts[..next] {
-      if done is :repeated(retry, _) {
-        retry < later_size
-          and is_used[retry]
-          and (shared.has(retry) or is_only_original(verdicts[..next], at, retry))
-      }
-    }
-
-    :repeated(retry, _) = verdict else continue
-    if is_used[retry] { shared.add(retry) }
-    is_used[retry] = true
-  }
-
-  shared
-}
-
-// Leads from each shared retry to the rows that it wrote and none of its originals did, apart from
-// ignored ones. Many transactions may share one large retry, so these are only looked for once.
-type ExtraRows = Map<Size, List<Row>>
-
-spec fn lists_extra_rows(
-  extra_rows: ExtraRows,
-  fork: Fork,
-  ignored: [Prefix],
-  verdicts: [Verdict],
-) -> Bool {
-  (every at, verdict in verdicts {
-    if verdict is :repeated(retry, _) and not extra_rows.has(retry) {
-      is_only_original(verdicts, at, retry)
-    }
-  }) and every retry, rows in extra_rows { are_extra_rows(rows, fork, ignored, verdicts, retry) }
-}
-
-spec fn are_extra_rows(
-  rows: [Row],
-  fork: Fork,
-  ignored: [Prefix],
-  verdicts: [Verdict],
-  retry: Size,
-) -> Bool {
-  retry < fork.later.size and every row: Row {
-    rows.has(row)
-      == (fork.later[retry].writes.has(row)
-        and not plan_rules.an_original_wrote(fork, verdicts, retry, row)
-        and not rules.is_ignored(ignored, row))
-  }
-}
-
-fn note_original(edit accounted_for: Set<(Size, Row)>, original: Entry, retry: Size) {
-  claim every pair: (Size, Row) {
-    accounted_for.has(pair)
-      == ((old accounted_for).has(pair) or (pair.0 == retry and original.writes.has(pair.1)))
-  }
-
-  for row, _ in original.writes {
-    invariant every pair: (Size, Row) {
-      accounted_for.has(pair)
-        == ((old accounted_for).has(pair)
-          or (pair.0 == retry and original.writes.has(pair.1) and not _rest.has(pair.1)))
-    }
-
-    accounted_for.add((retry, row))
-  }
-}
-
-fn find_extra_rows(fork: Fork, ignored: [Prefix], verdicts: [Verdict]) -> ExtraRows {
-  claim lists_extra_rows(result, fork, ignored, verdicts)
-
-  shared = find_shared_retries(verdicts, fork.later.size)
-  var accounted_for = Set<(Size, Row)>()
-  for at, verdict in verdicts {
-    invariant every retry in shared {
-      every row: Row {
-        accounted_for.has((retry, row))
-          == plan_rules.an_original_wrote(fork, verdicts[..at], retry, row)
-      }
-    }
-
-    if verdict is :repeated(retry, _) and shared.has(retry) {
-      note_original(edit accounted_for, fork.stranded[at], retry)
-    }
-  }
-
-  var extra_rows: ExtraRows = Map()
-  for retry in shared {
-    invariant every done in shared { _rest.has(done) or extra_rows.has(done) }
-    invariant every done, rows in extra_rows { are_extra_rows(rows, fork, ignored, verdicts, done) }
-
-    extra_rows[retry] = fork.later[retry].writes.keys()
-      .filter(row => not accounted_for.has((retry, row)) and not is_ignored(ignored, row))
-  }
-
-  extra_rows
 }
 
 fn retry_for(
