@@ -39,10 +39,27 @@ All the entries after the shared one are held in memory, and so are any heartbea
 it. With a million small ones after it on each server, a run took 5 seconds and 1.4 GB. A decision
 for each of them adds about a second and 150 MB.
 
+## Ignoring rows that will be rebuilt
+
+Stock counts and sessions change all the time. If you'll rebuild them anyway, give `--ignore PREFIX`
+for each kind. A row is *ignored* if its name begins with one of the prefixes. Case matters, and there
+are no wildcards. `stock` also matches `stockists/1`, so you probably want `stock/`.
+
+With `--ignore stock/ --ignore sessions/`, the shop's conflicts go, since they came from a stock count:
+
+    4 transactions stranded after position 2: 1 repeated, 3 recoverable, 0 conflicting.
+
+**Rebuild the ignored rows after a replay.** A replay may find them changed, and may overwrite whatever
+the new leader wrote there, even by a retry. Here, it would put the count of lamps at 4, where the new
+leader has 3.
+
+A conflict or a drop still holds back what depends on it, even through an ignored row.
+
 ## A second round
 
-In the shop's plan, Bob's order (position 5) conflicts with a later sale, and his gift wrap (6) depends
-on it. Say that you refund him. Put that in decisions.json, with each position and hash from the plan:
+In the shop's first plan, Bob's order (position 5) conflicts with a later sale, and his gift wrap (6)
+depends on it. Say that you refund him. Put that in decisions.json, with each position and hash from
+the plan:
 
     [
       {"position": 5, "decision": "drop", "note": "refunded",
@@ -51,7 +68,7 @@ on it. Say that you refund him. Put that in decisions.json, with each position a
        "hash": "8054a81ef63a14071a4498bd24d2551326a3e4c4c9d599875003288648e1cb92"}
     ]
 
-Run the same command with `--decisions decisions.json`, and no conflict is left:
+Run the first command with `--decisions decisions.json`, and no conflict is left:
 
     4 transactions stranded after position 2: 1 repeated, 1 recoverable, 0 conflicting, 2 dropped.
 
@@ -111,6 +128,7 @@ The first of these rules that fits gives its verdict:
    - `read_since`: the transaction wrote the row, and the new leader has read it.
 
    If the retry did write the same contents, only the new leader's work after it counts for that row.
+   An ignored row can only have the first two causes.
 6. **Recoverable** otherwise.
 
 If a transaction is decided `approve`, the new leader's work up to `seen_through` gives it no
@@ -118,7 +136,8 @@ If a transaction is decided `approve`, the new leader's work up to `seen_through
 can build on the rows that it writes. They gain nothing for a row that it only reads.
 
 A replay mustn't undo a later transaction's retry. So if such a retry wrote a row that this transaction
-writes, that's `written_since` even if an approval covers it, or an earlier transaction shares it.
+writes and that isn't ignored, that's `written_since` even if an approval covers it, or an earlier
+transaction shares it.
 
 ## The plan
 
@@ -126,11 +145,15 @@ writes, that's `written_since` even if an approval covers it, or an earlier tran
   say nothing about work after that, so run the tool again just before you replay anything.
 - `compared_back_to` is where the backward search stopped, and `last_shared_entry` is what it found.
   Older entries that were read only serve to check the hashes.
+- `ignored` lists the `--ignore` prefixes in byte order, each once. It's left out if there are none.
 - `stranded` lists the transactions in the order to replay them, or is null without a shared entry.
   Each has its `position`, `verdict`, `hash`, `request`, `reads` and `writes`. A conflicting one has
   `conflicts`, which name each cause, row and other transaction. A repeated one has `retry`, with the
   retry's position, the `differing_rows`, and whether the original `depends_on_conflict`, or on a drop.
   One that was decided has its `decision` and any `note`, whatever its verdict.
+- `reads` and `writes` include ignored rows, and `differing_rows` doesn't. If several repeated
+  transactions share a retry, one's `differing_rows` also leaves out a row that it didn't write and
+  another of them did.
 
 ## How it's checked
 
@@ -146,16 +169,20 @@ writes, that's `written_since` even if an approval covers it, or an earlier tran
   - The search doesn't refuse them, if equal hashes do mean equal histories.
 
 **Proved of the verdicts** (src/rules.stet and src/replay.stet):
-- Each transaction gets exactly the verdict that the rules above give it. So without an approval, work
-  that was built on a repeated transaction is recoverable only if its retry left the same contents.
-- Whatever is decided, a transaction that depends on a conflicting or dropped one, by however long a
-  chain, is never recoverable.
-- If the recoverable transactions are replayed in order, after the new leader's work that was read,
-  each that wasn't itself approved finds every row that it reads or writes as it was on the old leader.
-- A replay only goes against the new leader's work on a row if its own approval saw that work, or an
-  earlier writer of that row dealt with it: by an approval that saw it, or by a retry that's no older
-  and left the same contents.
-- A replay never overwrites what a later transaction's retry wrote, unless the new leader already has.
+- Each transaction gets exactly the verdict that the rules above give it. A row counts as ignored exactly
+  when its name begins with one of the prefixes.
+- Whatever is decided or ignored, a transaction that depends on a conflicting or dropped one, by
+  however long a chain, is never recoverable.
+- For each row that isn't ignored:
+  - Without an approval, work that was built on a repeated transaction's write is recoverable only if
+    its retry left the same contents.
+  - If the recoverable transactions are replayed in order, after the new leader's work that was read,
+    each that reads or writes the row, and wasn't itself approved, finds it as it was on the old leader.
+  - A replay only goes against the new leader's work on the row if its own approval saw that work, or
+    an earlier writer of that row dealt with it: by an approval that saw it, or by a retry that's no
+    older and left the same contents.
+  - A replay never overwrites what a later transaction's retry wrote there, unless the new leader
+    already has.
 - No recoverable transaction has a request that the new leader has carried out since the shared entry,
   or that an earlier stranded one has.
 - Each cause of a conflict is true of the transaction that it names, and isn't excused by an approval.
@@ -173,9 +200,12 @@ writes, that's `written_since` even if an approval covers it, or an earlier tran
   positions after the shared entry exactly once. Without a shared entry, nothing is classified.
 - Each item has that transaction's own hash, request, reads and writes, and its verdict, which takes in
   all of the new leader's work that was read. So it has that verdict's causes, or its retry and exactly
-  the rows that differ. It has the decision and the note for its position, if there are any.
+  the `differing_rows` described above. It has the decision and the note for its position, if there
+  are any.
+- Its `ignored` has just the prefixes that were given, in byte order and each once.
 - An entry keeps the fields that were decoded from its page, with each row's contents spelled as they
-  were sent. The plan that's given to be written is the one made from this run's search and decisions.
+  were sent. The plan that's given to be written is the one made from this run's search, decisions
+  and prefixes.
 
 The proofs are about runs that finish. They don't rule out a crash, which leaves no new plan.
 
@@ -200,3 +230,4 @@ checks let nothing else through.
   that an insert there also writes.
 - That an empty page means that there's nothing older.
 - That the entry which a `redone` names really did that work. Only `differing_rows` shows if it didn't.
+- That the ignored rows will be rebuilt.
