@@ -41,10 +41,9 @@ Should a dependency through an ignored row still count? The ticket for `--ignore
 - Any whole number in a decision is checked after the search, so position 0 is "not stranded". If several decisions don't fit the logs, the lowest position is named.
 - A `note` that's null is no note.
 - A dropped or redone transaction still counts as a use of its request, so a later one with that request is `request_reused`. Redoing the later one doesn't make the earlier one repeated.
-- If several transactions share a retry, one's `differing_rows` leaves out a row that it didn't write and another of them did. Only those that are repeated count, whether by their request or by a decision.
+- Transactions share a retry whether they're repeated by their request or by a decision. One that's `done_twice` shares none, so its rows stay in the others' `differing_rows`.
 - A later transaction's retry doesn't stand in a replay's way if the new leader then overwrote that row with a faithful retry of the write that the replay builds on.
 - A row has one cause. `retried_differently` comes before `written_since`, and that before `read_since`. The last two name the newest entry that still counts.
 - If `--out` is the decisions file, the run ends with exit code 2, so that the plan doesn't replace the decisions.
-- What the new leader did with an ignored row gives no conflict, and the row is never in `differing_rows`.
 - The search for the shared entry compares whole entries, ignored rows included.
 - A prefix that another one covers is still listed in `ignored`.
