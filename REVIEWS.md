@@ -1,0 +1,64 @@
+# Reviews
+
+## 2027-01-08, at ebeba7a
+
+One small bug, which ends a run with an error. No verdict was found that breaks the written rules.
+
+### What was tried
+All of it on the built program, against servers on the loopback address.
+- 10,281 random failovers with decisions and prefixes, against a separate model of the rules and a
+  replay. The verdicts, conflicting rows, `differing_rows`, reads and writes all matched.
+- Odd contents: huge and nearly equal numbers, escapes, half a surrogate pair, and 10,000 levels.
+  Odd prefixes, URLs and page sizes.
+- Decisions that were cut short, doubled, piped or linked to `--out`, and a plan given as decisions.
+- A page cut at every byte, plain and gzipped. Busy, redirecting and renamed servers, and both tokens.
+- A full disk, two runs saving one plan, and a kill as the save began, which kept the earlier plan.
+- A million entries a side: 6.5 s and 1.9 GB, where README.md has 1.4 GB. Somewhat larger entries
+  took 10 s, and 29 s with 10,000 prefixes.
+
+### Bug
+**A 503 or 429 isn't tried again if its body is gzipped, has no length and is cut off.**
+- Input: the old leader answers the first call with status 503 (or 429), `Connection: close` and
+  `Content-Encoding: gzip`, with no length or chunks. It sends the first 20 bytes of a gzipped error
+  page, and closes. It would answer every later call properly.
+- Right answer: a second call, a plan and exit code 0. NOTES.md says that a call that fails or is
+  turned away for now is made up to four times. That does happen with a 500 or 502, without gzip,
+  or with a length or chunks.
+- What it did: made one call, wrote no plan, and exited 3 with "can't read the log of the old leader:
+  the newest page: the peer responded with 503". It does the same partway through a search.
+
+### For the owner to decide
+Each of these was seen, and could hurt a user, but may be what you want. Position 1 is shared.
+
+1. **One real conflict on a busy ignored row holds back all the later work on it.** This is
+   NOTES.md's open question. Old: 89 sales each read and write stock/a and write their own order, and
+   the first also writes x. New: 2 writes x and stock/a. With `--ignore stock/`, all 89 conflict,
+   though the ticket's words would make 88 recoverable. If the first is dropped, the 88 still
+   conflict, even when each is approved. Should a dependency through an ignored row count?
+2. **A second `--decisions` silently replaces the first,** while `--ignore` adds up. Old: 2 writes
+   pay/1; 3 writes b. New: 2 writes pay/2. one.json says that 2 was redone at 2, and two.json drops 3.
+   With `--decisions one.json --decisions two.json`, the exit code is 0 and 2 is recoverable, so it
+   would be paid twice. Should that be refused, or the files be joined?
+3. **Ignoring a row also ignores the check that it stood for.** The old leader sells the last lamp to
+   Bob, and the new one to Cy, each leaving stock/a at 0. With `--ignore stock/`, Bob's order is
+   recoverable, and no rebuild gives two lamps. Likewise a sale without a request, which the customer
+   made again under a new order number, goes from conflicting to recoverable. Should the plan mark
+   the transactions that are only recoverable because of `--ignore`?
+4. **An approval can bring back what a customer canceled.** Old: 2 writes an order; 3 (request c)
+   deletes it. New: 2 (request c) looks for it, and writes nothing. 2 conflicts by `read_since` alone.
+   Approved through 2, it's recoverable and 3 is repeated, so the order is replayed and never deleted.
+   Only 3's `differing_rows` shows it. Should an approval excuse a read by a later transaction's retry?
+5. **Retries that arrive out of order let an older value win.** Old: 2 (request p) writes a=1; 3
+   writes a=2; 4 (request q) writes a=3. New: q, and then p. 3 is recoverable and no row differs, so
+   a ends at 2, where the old leader had 3. NOTES.md allows it. Should 3 conflict?
+6. **A request can still be carried out twice,** in two ways that NOTES.md names. Old: 2 and 3 both
+   have request p, and write pay/1 and pay/2. If 2 was replicated, 3 is recoverable. If neither was,
+   and 3 is redone by an entry without a request, 2 is recoverable.
+7. **A large shared retry can still make a huge plan.** One entry redoes 10,000 orders, and writes an
+   audit row for each. Every order then lists all 10,000 in `differing_rows`, as the ticket's rule
+   asks: a 2.2 GB plan and 7.2 GB of memory, growing with the square of the count. Should such rows
+   be listed once?
+
+The gaps that you've already settled behave as NOTES.md says. Swapped servers can give "Nothing is
+stranded", as can hashes that don't cover their history. A request key that two customers share gets
+one's lost write called repeated.
