@@ -137,7 +137,8 @@ can build on the rows that it writes. They gain nothing for a row that it only r
 
 A replay mustn't undo a later transaction's retry. So if such a retry wrote a row that this transaction
 writes and that isn't ignored, that's `written_since` even if an approval covers it, or an earlier
-transaction shares it.
+transaction shares it. There's one exception, for retries that came out of order: it doesn't count if
+the write that this transaction builds on was retried after it, and left the same contents.
 
 ## The plan
 
@@ -164,9 +165,9 @@ transaction shares it.
 - If each server answers from one log, in pages of any length:
   - What's kept from it is the end of that log, with nothing skipped.
   - If the two logs share an entry, however far back, a search that finishes finds the last one.
-  - If the logs differ at a position that both still have, and only heartbeats follow, none of those
-    is taken for the shared entry, whatever the hashes are.
-  - The search doesn't refuse them, if equal hashes do mean equal histories.
+  - Heartbeats can't hide a difference, whatever their hashes are. If the logs differ at a position
+    that both still have, no heartbeat in the run just after it is taken for the shared entry.
+  - The search accepts both logs, as long as equal hashes do mean equal histories.
 
 **Proved of the verdicts** (src/rules.stet and src/replay.stet):
 - Each transaction gets exactly the verdict that the rules above give it. A row counts as ignored exactly
@@ -174,13 +175,14 @@ transaction shares it.
 - Whatever is decided or ignored, a transaction that depends on a conflicting or dropped one, by
   however long a chain, is never recoverable.
 - For each row that isn't ignored:
-  - Without an approval, work that was built on a repeated transaction's write is recoverable only if
-    its retry left the same contents.
+  - If a repeated transaction was the last to write the row, and its retry didn't leave the same
+    contents, a transaction that then uses the row isn't recoverable without an approval.
   - If the recoverable transactions are replayed in order, after the new leader's work that was read,
     each that reads or writes the row, and wasn't itself approved, finds it as it was on the old leader.
-  - A replay only goes against the new leader's work on the row if its own approval saw that work, or
-    an earlier writer of that row dealt with it: by an approval that saw it, or by a retry that's no
-    older and left the same contents.
+  - A replay doesn't use the row if the new leader wrote it, or change it if the new leader read it,
+    unless that work is excused by one of these:
+    - An approval that covers it, for this transaction or an earlier recoverable one that wrote the row.
+    - An earlier transaction's retry, at or after that work, which left the row as its original did.
   - A replay never overwrites what a later transaction's retry wrote there, unless the new leader
     already has.
 - No recoverable transaction has a request that the new leader has carried out since the shared entry,
@@ -190,7 +192,8 @@ transaction shares it.
   stand in the way, and no others.
 
 **Proved of the decisions** (src/decisions_file.stet and src/decisions.stet):
-- They're read before any server is called, and none that was decoded is lost or changed.
+- They're read before the search begins. Once the list is decoded, sorting it by position loses and
+  changes none. Reading the right file and passing that list on are only tested.
 - Each applies only to the transaction with its position and hash. A `redone` names just the entry at
   `new_position`, and an approval covers just the entries up to `seen_through`.
 - After the search, they're refused exactly when there's a shared entry and one doesn't fit the logs.
@@ -198,14 +201,13 @@ transaction shares it.
 **Proved of the plan, before it's turned into JSON** (src/plan.stet and src/plan_rules.stet):
 - It states the last position that was read from each server, and lists each of the old leader's
   positions after the shared entry exactly once. Without a shared entry, nothing is classified.
-- Each item has that transaction's own hash, request, reads and writes, and its verdict, which takes in
-  all of the new leader's work that was read. So it has that verdict's causes, or its retry and exactly
-  the `differing_rows` described above. It has the decision and the note for its position, if there
-  are any.
-- Its `ignored` has just the prefixes that were given, in byte order and each once.
-- An entry keeps the fields that were decoded from its page, with each row's contents spelled as they
-  were sent. The plan that's given to be written is the one made from this run's search, decisions
-  and prefixes.
+- Each transaction is shown with its own hash, request, reads and writes, ignored or not, as they were
+  decoded from its page. Each row's contents are spelled as they were sent.
+- Each has its verdict, judged against all of the new leader's work that was read after the shared
+  entry, and any decision and note. A conflicting one has its causes. A repeated one has its retry,
+  and exactly the `differing_rows` described above.
+- `ignored` has just the prefixes that were given, in byte order and each once.
+- The plan that goes to be written is the one made from this run's search, decisions and prefixes.
 
 The proofs are about runs that finish. They don't rule out a crash, which leaves no new plan.
 
@@ -220,14 +222,18 @@ The proofs are about runs that finish. They don't rule out a crash, which leaves
 
 **Checked on every run:** each server's pages have no gap, and follow one chain of hashes. Where the two
 servers have the same hash, they have the same entry there, and at each earlier position that was read
-from both. Each server's pages have one name, which differs from the other's. It's proved that these
-checks let nothing else through.
+from both. Each server's pages have one name, which differs from the other's. It's proved that logs
+which fail these checks give no plan.
 
 **Trusted:**
 - The servers' hashes, which aren't computed again, for the history that wasn't read from both. If a
   hash doesn't cover the entries before it, a difference there can still be missed.
 - That `reads` and `writes` are complete. A transaction that scanned a range has to name something
   that an insert there also writes.
+- That a customer's retry has its original's `request`, and that no other customer uses it. A retry
+  without it isn't recognized, so its original can be called recoverable.
 - That an empty page means that there's nothing older.
 - That the entry which a `redone` names really did that work. Only `differing_rows` shows if it didn't.
-- That the ignored rows will be rebuilt.
+- That the ignored rows will be rebuilt, and that a rebuild is enough. What a transaction worked out
+  from an ignored row is replayed as it was. If each leader sold the last lamp, `--ignore stock/`
+  makes the stranded sale recoverable.
