@@ -19,6 +19,7 @@ shared type Databases {
   is_rewriting: Bool = false,
   has_weak_hashes: Bool = false,
   is_flaky: Bool = false,
+  is_new_log_trimmed: Bool = false,
   calls: Int = 0,
 }
 
@@ -32,6 +33,7 @@ Databases is Peers {
     before = request.query.get("before")?.to_int()
     var whole = log_of(@transactions[request.peer].map(words => words[..]))
     if @has_weak_hashes { whole = with_weak_hashes(whole) }
+    if @is_new_log_trimmed and request.peer == "db-2" { _ = whole.remove(0) }
     entries = page_of(whole, before, limit)
     if @is_busy { @transactions[request.peer].push("cart=1") }
     if @is_rewriting { @transactions[request.peer][0] += " y" }
@@ -68,6 +70,8 @@ fn Databases.start_rewriting(edit self) { @is_rewriting = true }
 fn Databases.weaken_hashes(edit self) { @has_weak_hashes = true }
 
 fn Databases.make_flaky(edit self) { @is_flaky = true }
+
+fn Databases.trim_new_log(edit self) { @is_new_log_trimmed = true }
 
 with Peers = Databases {
   transactions: Map.of_pairs([
@@ -456,5 +460,68 @@ test "with --ignore, other failures keep their exit codes" {
       "old leader",
     )
     expect is_refused(compare("--ignore stock/ --decisions absent.json"), 5, "absent.json")
+  })
+}
+
+// ## Replacing an earlier plan
+
+// Saves plan.json, which lists positions 2 and 3, and returns what it holds.
+fn save_first_plan() -> Text {
+  Peers.set("db-1", ["z=1", "a=1", "b=1"])
+  Peers.set("db-2", ["z=1", "c=1"])
+  expect compare("--out plan.json").exit_code == 0
+  read_file("plan.json") else panic("the plan was saved")
+}
+
+test "a plan isn't replaced by one that lacks a transaction of it" {
+  with_tool(() => {
+    first = save_first_plan()
+    (old_log, lost) = each(("z=1 c=1", 2), ("z=1 a=1", 3), ("z=1 a=1 b=2", 3))
+    Peers.set("db-1", old_log.words().map(word => "{word}"))
+    run = compare("--out plan.json")
+    expect is_refused(run, 4, "plan.json") and run.stderr.contains("position {lost}")
+    expect run.stderr.contains("choose another path") and read_file("plan.json") == first
+  })
+}
+
+test "a plan without a shared entry has to be saved elsewhere" {
+  with_tool(() => {
+    first = save_first_plan()
+    Peers.trim_new_log()
+    run = compare("--out plan.json")
+    expect is_refused(run, 4, "plan.json") and run.stderr.contains("position 2")
+    expect read_file("plan.json") == first
+    expect compare("--out other.json").exit_code == 1
+    expect read_file("other.json") == compare().stdout
+  })
+}
+
+test "a plan is replaced by one with other verdicts, decisions or prefixes, or more transactions" {
+  with_tool(() => {
+    first = save_first_plan()
+    Peers.set("db-2", ["z=1", "c=1", "a=9"])
+    decide([(3, 3, drop)])
+    run = compare("--decisions decisions.json --out plan.json")
+    expect run.exit_code == 0 and run.stderr.ends_with("0 recoverable, 1 conflicting, 1 dropped.\n")
+    expect read_file("plan.json") == compare("--decisions decisions.json").stdout
+
+    expect compare("--ignore a --out plan.json").exit_code == 0
+    expect read_file("plan.json") == compare("--ignore a").stdout
+
+    write_file("plan.json", first)
+    Peers.set("db-1", ["z=1", "a=1", "b=1", "d=1"])
+    Peers.set("db-2", ["z=1", "c=1"])
+    longer = compare("--out plan.json")
+    expect longer.exit_code == 0 and longer.stderr.starts_with("3 transactions stranded")
+    expect read_file("plan.json") == compare().stdout
+  })
+}
+
+test "a file that lists no transaction is replaced" {
+  with_tool(() => {
+    first = save_first_plan()
+    Peers.set("db-2", ["y=1"])
+    write_file("plan.json", each("", "earlier", compare().stdout))
+    expect save_first_plan() == first
   })
 }
