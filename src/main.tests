@@ -1,8 +1,8 @@
 // These tests run the real main against two fake servers, on a simulated machine.
 import json
 import server/scenarios {
-  Behavior, CommandResult, FakeResponse, PeerRequest, Peers, checkpoint, peer_address, read_file,
-  run_command, set_peer, set_peer_behavior, write_file,
+  Behavior, CommandResult, FakeResponse, PeerRequest, Peers, check_concurrent, checkpoint,
+  peer_address, read_file, remove_file, run_command, set_peer, set_peer_behavior, write_file,
 }
 import ./log { Entry }
 import ./samples { log_of, page_of, with_weak_hashes }
@@ -523,5 +523,52 @@ test "a file that lists no transaction is replaced" {
     Peers.set("db-2", ["y=1"])
     write_file("plan.json", each("", "earlier", compare().stdout))
     expect save_first_plan() == first
+  })
+}
+
+// Returns the position and hash of each transaction in a plan.
+fn transactions_in(plan: Str) -> List<(Int, Text)> {
+  json.parse(plan)
+      .at("stranded")
+      .opt_list(f: item => (item.at("position").int(), item.at("hash").text()))
+    else []
+}
+
+// In each round, the old leader's log is the start of one history, and may then go its own way.
+// The new leader has the start of that history too.
+type Length = Int where 0 <= it <= 4
+data Round { old_length: Length, old_strays: Bool, new_length: Length }
+
+test "however the logs change, a plan is saved just if it loses nothing" (rounds: [Round; 4]) {
+  with_tool(() => {
+    for round in rounds {
+      var old_log: List<Text> = List.filled(round.old_length, "a=1")
+      if round.old_strays { old_log.push("b=1") }
+      Peers.set("db-1", old_log)
+      Peers.set("db-2", List.filled(round.new_length, "a=1"))
+
+      earlier = read_file("plan.json")
+      printed = compare()
+      kept = transactions_in(printed.stdout)
+      run = compare("--out plan.json")
+      if earlier is some(plan)
+          and transactions_in(plan).filter(item => not kept.has(item)).min() is some(lost) {
+        expect is_refused(run, 4, "position {lost.0}") and read_file("plan.json") == earlier
+      } else {
+        expect run.exit_code == printed.exit_code and read_file("plan.json") == printed.stdout
+      }
+    }
+  })
+}
+
+test "of two runs that save at once, neither loses what the other saved" {
+  _ = peer_address("db-3")
+  with_tool(() => {
+    _ = save_first_plan()
+    if each(false, true) { remove_file("plan.json") }
+    Peers.set("db-1", ["z=1", "a=1", "b=1", "d=1"])
+    Peers.set("db-3", ["z=1", "a=1", "b=1", "e=1"])
+    rest = "--new {peer_address("db-2")} --out plan.json"
+    check_concurrent("--old {peer_address("db-1")} {rest}", "--old {peer_address("db-3")} {rest}")
   })
 }
