@@ -16,6 +16,7 @@ Should a dependency through an ignored row still count? The ticket for `--ignore
 10. A replay never overwrites what a later transaction's retry wrote to a row that isn't ignored, unless the new leader already has. Neither an approval nor sharing that entry with an earlier transaction sets the write aside.
 11. Bad decisions give exit code 5 and no plan.
 12. A row is ignored just if its name begins with one of the `--ignore` prefixes, and the plan lists those. An empty prefix gives exit code 2, before any server is called.
+13. Saving a plan never loses a transaction that the plan it replaces listed.
 
 ## Other rules
 - The servers have the API that README.md defines. A real database needs an adapter that serves it.
@@ -38,6 +39,8 @@ Should a dependency through an ignored row still count? The ticket for `--ignore
 - A call that fails or is turned away for now is made up to four times, and each try may take a minute. A page that's cut off counts as a failed call. Retry-After is obeyed, unless it asks for more than about four minutes in all, which ends the run.
 - A redirect isn't followed, since the old leader may send callers to the new one.
 - A run that ends without a plan leaves an earlier `--out` file as it was.
+- A file at `--out` counts as a plan if it's a JSON object with a `stranded` list, and it lists each item there that has a `position` and a `hash`. So a plan that was edited is still protected, but one that's no longer valid JSON is replaced.
+- Runs that save to the same file take turns, and each is checked against what the one before it saved.
 - Any whole number in a decision is checked after the search, so position 0 is "not stranded". If several decisions don't fit the logs, the lowest position is named.
 - A `note` that's null is no note.
 - A dropped or redone transaction still counts as a use of its request, so a later one with that request is `request_reused`. Redoing the later one doesn't make the earlier one repeated.

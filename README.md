@@ -25,13 +25,19 @@ then listed as stranded, or if it has done none, the plan says that nothing is.
 asked for at a time (1000). If a server needs a bearer token, set `OLD_LEADER_TOKEN` or
 `NEW_LEADER_TOKEN`. A token is only sent over HTTPS, or to the loopback address.
 
+A saved plan may be the last copy of the lost writes, once the old leader has rejoined as a standby. So
+if `--out` holds a plan that lists a transaction, by position and hash, which the new plan doesn't, the
+file is left as it was and the run exits 4. Choose another path. Verdicts, decisions and prefixes may
+change freely. A file that isn't a plan is replaced, and pipes and devices are just written. A shell's
+`> plan.json` has no such protection.
+
 | Exit code | Meaning |
 |---|---|
 | 0 | The plan was written. |
 | 1 | The plan was written, but no shared entry was found, so nothing is classified. |
 | 2 | An option is wrong, or both URLs lead to the same server. |
 | 3 | A log can't be read, or doesn't fit together. |
-| 4 | The plan can't be written. |
+| 4 | The plan can't be written, or the file at `--out` can't be read or would lose a transaction. Codes 2, 3 and 5 come first. |
 | 5 | The decisions can't be read, or don't fit the logs. There's no plan, and an earlier one is kept. |
 | 141 | The plan was printed to a pipe that had closed. |
 
@@ -209,6 +215,11 @@ the write that this transaction builds on was retried after it, and left the sam
 - `ignored` has just the prefixes that were given, in byte order and each once.
 - The plan that goes to be written is the one made from this run's search, decisions and prefixes.
 
+**Proved of saving** (src/plan_file.stet):
+- The check on `--out` passes exactly when the new plan lists every transaction that was found in that
+  file, and otherwise names the lowest position that would be lost. Finding them in the file, and
+  making the check before each save, are only tested.
+
 The proofs are about runs that finish. They don't rule out a crash, which leaves no new plan.
 
 **Only tested:**
@@ -218,7 +229,8 @@ The proofs are about runs that finish. They don't rule out a crash, which leaves
   plan as JSON.
 - What the message says about a bad decision, and that the order of the list doesn't matter.
 - The summary, and which cause and transaction are named when several are true of one row.
-- The options, the tokens, the exit codes and saving the plan, also under simulated faults.
+- The options, the tokens, the exit codes and saving the plan, also under simulated faults and with two
+  runs at once.
 
 **Checked on every run:** each server's pages have no gap, and follow one chain of hashes. Where the two
 servers have the same hash, they have the same entry there, and at each earlier position that was read

@@ -14,7 +14,11 @@ import ./decisions_file { DecidedTwice, parse_decisions }
 import ./fork { Search, Side }
 import ./ignored_rows { Prefix }
 import ./plan { Plan, make_plan }
+import ./plan_file { WouldLose, save_or_print }
 import ./server { PageSize, Server }
+
+// There's no way around the check on what a plan replaces.
+claim never uses files except [files.read, save_or_print]
 
 // Finds the transactions that a failover left behind, and sorts them by whether they still apply.
 // If a server needs a bearer token, set OLD_LEADER_TOKEN or NEW_LEADER_TOKEN.
@@ -146,11 +150,13 @@ fn review(options: Options) -> Plan {
 }
 
 fn write_plan(plan: Plan, out: Path?) {
-  io.save_or_print(out, add => {
-    add(json.pretty(json.encode(plan)))
-    add("\n")
-  }) catch e {
-    fail Failure.not_written("can't write the plan: {e}")
+  save_or_print(plan, out) catch e {
+    reason: LogLine = match e {
+      io.Error(error) => "{error}"
+      WouldLose(lost) => "{out?.display() else "--out"} lists a transaction at position {lost.position} that the new plan doesn't, so choose another path"
+    }
+
+    fail Failure.not_written("can't write the plan: {reason}")
   }
 }
 

@@ -2,7 +2,8 @@
 import json
 import server/scenarios {
   Behavior, CommandResult, FakeResponse, PeerRequest, Peers, check_concurrent, checkpoint,
-  peer_address, read_file, remove_file, run_command, set_peer, set_peer_behavior, write_file,
+  main_host, peer_address, read_file, remove_file, run_command, set_peer, set_peer_behavior,
+  write_file,
 }
 import ./log { Entry }
 import ./samples { log_of, page_of, with_weak_hashes }
@@ -570,5 +571,43 @@ test "of two runs that save at once, neither loses what the other saved" {
     Peers.set("db-3", ["z=1", "a=1", "b=1", "e=1"])
     rest = "--new {peer_address("db-2")} --out plan.json"
     check_concurrent("--old {peer_address("db-1")} {rest}", "--old {peer_address("db-3")} {rest}")
+  })
+}
+
+test "a plan that a reviewer has edited is still protected, from its lowest position" {
+  with_tool(() => {
+    items = `{"position": 9, "hash": "h9", "owner": "ann"}, "to do", {"hash": "h8", "position": 8}`
+    edited = "\u{feff}\{\"checked\": true, \"stranded\": [{items}]}"
+    write_file("plan.json", edited)
+    expect is_refused(compare("--out plan.json"), 4, "position 8")
+    expect read_file("plan.json") == edited
+  })
+}
+
+test "a file that can't be read isn't replaced" {
+  with_tool(() => {
+    write_file("plan.json", "earlier")
+    main_host().edit_disk(disk => { disk.denied = ["plan.json"] })
+    expect is_refused(compare("--out plan.json"), 4, "plan.json")
+    expect read_file("plan.json") == "earlier"
+  })
+}
+
+test "whatever fails, a plan whose transactions would be lost is kept" {
+  with_tool(() => {
+    first = save_first_plan()
+    Peers.set("db-1", ["z=1", "a=1"])
+    expect simulate(() => compare("--out plan.json")).exit_code != 0
+    expect read_file("plan.json") == first
+  })
+}
+
+test "a plan is protected whatever its rows hold" {
+  with_tool(() => {
+    contents = each(`"\ud800"`, "1e999", "[".repeat(200) + "]".repeat(200), `{"position":1}`)
+    Peers.set("db-1", ["z=1", "a={contents}"])
+    expect compare("--out plan.json").exit_code == 0
+    Peers.set("db-1", ["z=1"])
+    expect is_refused(compare("--out plan.json"), 4, "position 2")
   })
 }
