@@ -133,7 +133,9 @@ fn review(options: Options) -> Plan {
 
   var (old_leader, new_leader) = connect(options)
   decisions = read_decisions(options)
-  check_out_spares_decisions(options)
+
+  // If --out is out of reach, `run` says so once the other failures have had their turn.
+  check_out_spares_decisions(options) catch :not_written(_) {}
 
   search = search_servers(edit old_leader, edit new_leader)
   old_name = old_leader.name else panic("a search reads a page from each server")
@@ -182,6 +184,7 @@ fn run(options: Options) -> u8 {
   }
 
   plan = review(options)
+  check_out_spares_decisions(options)
   write_plan(plan, options.out?.path())
   io.report(if plan.stranded is none { 1 } else { 0 }, system.unquoted_line(plan.summary))
 }

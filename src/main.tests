@@ -611,3 +611,26 @@ test "a plan is protected whatever its rows hold" {
     expect is_refused(compare("--out plan.json"), 4, "position 2")
   })
 }
+
+test "exit codes 2, 3 and 5 come before any trouble with --out" {
+  with_tool(() => {
+    first = save_first_plan()
+    if each(false, true) {
+      main_host().edit_disk(disk => { disk.denied = ["plan.json"] })
+    }
+
+    options = "--decisions decisions.json --ignore stock/ --ignore sessions/ --out plan.json"
+    decide([(3, 3, drop)])
+    Peers.set("db-1", ["z=1", "a=1"])
+    expect is_refused(compare(options), 5, "position 3")
+
+    decide([(2, 2, `"decision": "redone", "new_position": 2`)])
+    expect is_refused(compare(options), 4, "plan.json")
+
+    same = peer_address("db-2")
+    expect is_refused(run_command("--old {same} --new {same} {options}"), 2, "both lead to")
+
+    set_peer("db-1", :down)
+    expect is_refused(compare(options), 3, "old leader") and read_file("plan.json") == first
+  })
+}
