@@ -634,3 +634,27 @@ test "exit codes 2, 3 and 5 come before any trouble with --out" {
     expect is_refused(compare(options), 3, "old leader") and read_file("plan.json") == first
   })
 }
+
+// ## Repeated options
+
+test "an option that's given twice is refused before any file is read or server called" {
+  with_tool(() => {
+    one = `[{"position": 2, "hash": "6a31", "decision": "redone", "new_position": 2}]`
+    write_file("one.json", one)
+    write_file("two.json", `[{"position": 3, "hash": "af29", "decision": "drop"}]`)
+    options: Text = each(
+      "--decisions one.json --decisions two.json",
+      "--decisions absent.json --ignore stock/ --decisions absent.json",
+      "--decisions one.json --decisions two.json --out one.json",
+      "--decisions one.json --decisions=one.json",
+      "--out first.json --out second.json",
+      "--page-size 1000 --page-size 1000",
+      "--old {peer_address("db-1")}",
+      "--new {peer_address("db-2")}",
+    )
+
+    since = checkpoint()
+    expect is_refused(compare(options), 2, "{options.cut(' ').0} was given twice")
+    expect since.outgoing_calls("GET /log") == [] and read_file("one.json") == one
+  })
+}
