@@ -17,6 +17,7 @@ Should a dependency through an ignored row still count? The ticket for `--ignore
 11. Bad decisions give exit code 5 and no plan.
 12. A row is ignored just if its name begins with one of the `--ignore` prefixes, and the plan lists those. An empty prefix gives exit code 2, before any server is called.
 13. Saving a plan never loses a transaction that the plan it replaces listed.
+14. No decisions file that the user names is silently passed over. Any option but `--ignore` that takes a value gives exit code 2 if it comes twice, before any file is read or server called.
 
 ## Other rules
 - The servers have the API that README.md defines. A real database needs an adapter that serves it.

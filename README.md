@@ -35,7 +35,7 @@ change freely. A file that isn't a plan is replaced, and pipes and devices are j
 |---|---|
 | 0 | The plan was written. |
 | 1 | The plan was written, but no shared entry was found, so nothing is classified. |
-| 2 | An option is wrong, or both URLs lead to the same server. |
+| 2 | An option is wrong, one other than `--ignore` is given twice, or both URLs lead to the same server. |
 | 3 | A log can't be read, or doesn't fit together. |
 | 4 | The plan can't be written, or the file at `--out` can't be read or would lose a transaction. Codes 2, 3 and 5 come first. |
 | 5 | The decisions can't be read, or don't fit the logs. There's no plan, and an earlier one is kept. |

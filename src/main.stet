@@ -190,7 +190,7 @@ fn run(options: Options) -> u8 {
 }
 
 fn main() -> u8 {
-  options = cli.read<Options>("lost-writes") catch e { return cli.report(e) }
+  options = cli.read<Options>("lost-writes", reject_repeats: true) catch e { return cli.report(e) }
   run(options) catch failure {
     match failure {
       :bad_setting(message) => io.report(2, "lost-writes: {message}")
