@@ -13,7 +13,8 @@ with scenarios
 // ## The fake servers
 
 // A busy server commits another transaction after each page that it sends, and one that's rewriting
-// changes its first. One that's flaky fails every other call.
+// changes its first. One that's flaky fails every other call. The old leader sends its `spoiled`
+// replies before any others.
 shared type Databases {
   transactions: Map<Text, List<Text>>,
   is_busy: Bool = false,
@@ -21,6 +22,7 @@ shared type Databases {
   has_weak_hashes: Bool = false,
   is_flaky: Bool = false,
   is_new_log_trimmed: Bool = false,
+  spoiled: List<FakeResponse> = [],
   calls: Int = 0,
 }
 
@@ -29,6 +31,7 @@ Databases is Peers {
     expect request.route == ["GET", "log"]  // Neither database is ever changed.
     @calls += 1
     if @is_flaky and @calls % 2 == 1 { return FakeResponse { status: 503, delay_ms: 300 } }
+    if request.peer == "db-1" and @spoiled.pop() is some(reply) { return reply }
 
     limit = request.query.get("limit")?.to_int() else return FakeResponse { status: 400 }
     before = request.query.get("before")?.to_int()
@@ -73,6 +76,11 @@ fn Databases.weaken_hashes(edit self) { @has_weak_hashes = true }
 fn Databases.make_flaky(edit self) { @is_flaky = true }
 
 fn Databases.trim_new_log(edit self) { @is_new_log_trimmed = true }
+
+fn Databases.spoil(edit self, reply: FakeResponse, times: Size) {
+  @spoiled = List.filled(times, reply)
+  @calls = 0
+}
 
 with Peers = Databases {
   transactions: Map.of_pairs([
@@ -656,5 +664,42 @@ test "an option that's given twice is refused before any file is read or server 
     since = checkpoint()
     expect is_refused(compare(options), 2, "{options.cut(' ').0} was given twice")
     expect since.outgoing_calls("GET /log") == [] and read_file("one.json") == one
+  })
+}
+
+// ## Replies that are cut off
+
+fn expect_asked_again(spoiled: FakeResponse) {
+  Peers.set("db-1", ["z=1", "a=1", "b=1"])
+  Peers.set("db-2", ["z=1", "c=1"])
+  usual = compare()
+
+  Peers.spoil(spoiled, 1)
+  expect compare() == usual and usual.exit_code == 0
+  expect Peers.calls == 3  // The last goes to the new leader.
+
+  Peers.spoil(spoiled, 5)
+  expect is_refused(compare(), 3, "old leader") and Peers.calls == 4
+}
+
+test "a cut page that a proxy passes on as a complete reply is asked for again" {
+  with_tool(() => {
+    entry = entry_json(log_of(["z=1", "a=1", "b=1"])[2])
+    page = "\{\"server\": \"db-1\", \"entries\": [{entry}]}"
+    expect_asked_again(FakeResponse { body: page.first_bytes(each(90, 0)) })
+  })
+}
+
+test "a whole page that's wrong isn't asked for again" {
+  with_tool(() => {
+    body = each(
+      `{"server": "db-1", "entries": [], "more": true}`,
+      `{"server": "db-1", "entries": [],}`,
+      `{"server": "db-1", "entries": [NaN]}`,
+      `{"server": "db-1", "entries": []} more`,
+      `{"server": "db-1", "server": "db-1", "entries": []}`,
+    )
+    Peers.spoil(FakeResponse { body }, 1)
+    expect is_refused(compare(), 3, "old leader") and Peers.calls == 1
   })
 }

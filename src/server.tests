@@ -75,6 +75,11 @@ test "a page that's cut off, or that the server timed out on, is asked for again
   expect read_replies([fault, page_with("")]) == []
 }
 
+test "a cut page that begins with a byte-order mark is asked for again" {
+  page = "\u{feff}" + `{"server": "db-1", "entries": []}`
+  expect read_replies([streamed(page.first_bytes(20)), streamed(page)]) == []
+}
+
 test "a reply that isn't a page at all isn't taken for one that was cut off" {
   expect read_replies([streamed("<html>"), page_with("")]) fails json.Error { .. }
 }
