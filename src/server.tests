@@ -80,6 +80,19 @@ test "a cut page that begins with a byte-order mark is asked for again" {
   expect read_replies([streamed(page.first_bytes(20)), streamed(page)]) == []
 }
 
+test "a page is read the same wherever it's first cut, however it begins and is sent" {
+  row = `[-1.5e+3, true, false, null, "é😀\"\\\u00e9\ud83d\ude00\ud800 }]}", {"b": {}}]`
+  entry = "\{\"position\": 12, \"hash\": \"h\", \"reads\": [], \"writes\": \{\"é\": {row}}}"
+  start = each("", "\u{feff}") + each("", " \r\n\t")
+  page = "{start}\{\"server\": \"db-1\", \"entries\": [{entry}]}"
+  maybe_truncated = each(false, true)
+  whole = read_entries(entry)
+  for size in 0..page.size {
+    cut = web.Response { status: 200, body: page.bytes[..size], maybe_truncated }
+    expect read_replies([:response(cut), streamed(page)]) == whole
+  }
+}
+
 test "a reply that isn't a page at all isn't taken for one that was cut off" {
   expect read_replies([streamed("<html>"), page_with("")]) fails json.Error { .. }
 }
