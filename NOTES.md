@@ -18,6 +18,7 @@ Should a dependency through an ignored row still count? The ticket for `--ignore
 12. A row is ignored just if its name begins with one of the `--ignore` prefixes, and the plan lists those. An empty prefix gives exit code 2, before any server is called.
 13. Saving a plan never loses a transaction that the plan it replaces listed.
 14. No decisions file that the user names is silently passed over. Any option but `--ignore` that takes a value gives exit code 2 if it comes twice, before any file is read or server called.
+15. A reply that's cut off is asked for again, and never gives a different plan than whole replies would.
 
 ## Other rules
 - The servers have the API that README.md defines. A real database needs an adapter that serves it.
@@ -37,7 +38,8 @@ Should a dependency through an ignored row still count? The ticket for `--ignore
 - The same hash at the same position, for different transactions, ends the run with exit code 3, even before the shared entry. So does an unknown field in a page.
 - If the shared entry is a heartbeat, both logs are read and compared back to the last entry that isn't one, or until one of them ends. Otherwise no page is asked for once the shared entry is found.
 - Row contents are compared as JSON values, so the order of members doesn't matter, and 1.50 is 1.5. The plan spells them as the old leader did, apart from whitespace.
-- A call that fails or is turned away for now is made up to four times, and each try may take a minute. A page that's cut off counts as a failed call. Retry-After is obeyed, unless it asks for more than about four minutes in all, which ends the run.
+- A call that fails or is turned away for now is made up to four times, and each try may take a minute. Retry-After is obeyed, unless it asks for more than about four minutes in all, which ends the run.
+- A page that's cut off counts as a failed call, even if it's empty or a proxy sent it as a complete reply. So does one that has no length and whose JSON is broken in any way. A whole page that's wrong ends the run at once.
 - A redirect isn't followed, since the old leader may send callers to the new one.
 - A run that ends without a plan leaves an earlier `--out` file as it was.
 - A file at `--out` counts as a plan if it's a JSON object with a `stranded` list, and it lists each item there that has a `position` and a `hash`. So a plan that was edited is still protected, but one that's no longer valid JSON is replaced.

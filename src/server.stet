@@ -59,27 +59,44 @@ pub fn Server.new(url: Url, auth: web.Auth?, page_size: PageSize) -> Server {
   Server { api: web.Client { site: web.site(url), auth }, page_size, name: none }
 }
 
-// Whether this could be the start of a page, but isn't a whole one.
-fn is_cut_off(body: [u8]) -> Bool {
-  (body.trim_start().first() else '{') == '{'
-    and json.find_error(body, from_request: false) is some(e)
-    and e.cause is :not_json
-}
+// Whether this could be the start of a page, but isn't a whole one. Only its JSON can show that,
+// since a body may have no length, or the one that a proxy gave to the part that it got.
+fn is_cut_off(response: web.Response) -> Bool {
+  if response.status == 204 or response.truncated { return false }  // It's empty, or too large.
 
-// If a body has no length, only its JSON shows that the connection closed too soon.
-fn Server.send_once(self, path: Url, call: web.Request) -> web.SendResult {
-  answer = @api.send(path, call)
-  :response(response) = answer else return answer
-  if response.ok() and response.maybe_truncated and is_cut_off(response.body) {
-    return :truncated(response.status, :ended_early)
+  body = response.body.trim_partial_char()
+  start = (body.strip_prefix("\u{feff}") else body).trim_start()
+  if start.is_empty() { return true }
+  if start[0] != '{' { return false }
+
+  // With no length, any broken JSON counts, such as a part of a page and then an error message.
+  if response.maybe_truncated {
+    return json.find_error(start, from_request: false)?.cause == :not_json
   }
 
+  start.utf8() is some(text)
+    and json.complete_partial(text) is some(completed)
+    and not text.starts_with(completed)
+}
+
+// This is strict so that a misspelled "request" is refused, and doesn't hide the retries.
+fn decode_page(response: web.Response) -> Page { json.decode_strict<Page>(response.full_body()) }
+
+// Sets `page` if the reply is one. Only other replies are looked at for a cut, so that a good page
+// isn't parsed twice.
+fn Server.send_once(self, path: Url, call: web.Request, edit page: Page?) -> web.SendResult {
+  answer = @api.send(path, call)
+  :response(response) = answer else return answer
+  if not response.ok() { return answer }
+
+  page = decode_page(response) catch _ { none }
+  if page is none and is_cut_off(response) { return :truncated(response.status, :ended_early) }
   answer
 }
 
 // Reading a log changes nothing, so a call that fails can simply be made again. A Client's own
 // retries have a budget, which would end a long search of a flaky server.
-fn Server.get(self, path: Url) -> web.Response {
+fn Server.get(self, path: Url) -> Page {
   // One transaction may be very large, so a page may be as large as JSON can be.
   call = web.Request {
     timeout: 1m,
@@ -90,12 +107,14 @@ fn Server.get(self, path: Url) -> web.Response {
   }
 
   retry = web.Retry { statuses: [408, 429, 500, 502, 503, 504], retry_truncated: true }
-  answer = web.with_retries(call, retry, () => @send_once(path, call))
+  var page: Page? = none
+  answer = web.with_retries(call, retry, () => @send_once(path, call, edit page))
   if answer.status() is some(300..=399) {
     fail error.other("redirects aren't followed, so give that server's own address")
   }
 
-  answer.require_success(call)
+  response = answer.require_success(call)
+  page else decode_page(response)  // This fails with what's wrong.
 }
 
 // Returns the entries from just before a position, or from the end of the log, newest first.
@@ -113,13 +132,11 @@ pub fn Server.page(edit self, before: Position?) -> List<Entry> {
 
   claim old @name is none or @name == old @name
 
-  response = match before {
+  Page { server, entries } = match before {
     some(position) => @get("/log?limit={@page_size}&before={position}")
     none => @get("/log?limit={@page_size}")
   }
 
-  // This is strict so that a misspelled "request" is refused, and doesn't hide the retries.
-  Page { server, entries } = json.decode_strict<Page>(response.full_body())
   if @name is some(name) and name != server {
     fail error.other("it called itself {name}, and then {server}")
   }
