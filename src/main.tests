@@ -1,4 +1,5 @@
 // These tests run the real main against two fake servers, on a simulated machine.
+import gzip
 import json
 import server/scenarios {
   Behavior, CommandResult, FakeResponse, PeerRequest, Peers, check_concurrent, checkpoint,
@@ -687,6 +688,18 @@ test "a cut page that a proxy passes on as a complete reply is asked for again" 
     entry = entry_json(log_of(["z=1", "a=1", "b=1"])[2])
     page = "\{\"server\": \"db-1\", \"entries\": [{entry}]}"
     expect_asked_again(FakeResponse { body: page.first_bytes(each(90, 0)) })
+  })
+}
+
+const error_page = "<html>The server is busy. Please try again later.</html>"
+
+test "a busy server whose gzipped error page is cut off is asked again" {
+  with_tool(() => {
+    expect_asked_again(FakeResponse {
+      status: each(503, 429),
+      headers: [("content-encoding", "gzip")],
+      binary_body: copy gzip.compress(error_page)[..20],
+    })
   })
 }
 
