@@ -1,5 +1,6 @@
 // Reads pages of one database server's log over HTTP.
 import error
+import gzip
 import json { Json, RawJson }
 import web
 import ./log { Entry, Position, Row, Value }
@@ -59,6 +60,32 @@ pub fn Server.new(url: Url, auth: web.Auth?, page_size: PageSize) -> Server {
   Server { api: web.Client { site: web.site(url), auth }, page_size, name: none }
 }
 
+fn is_gzipped(response: web.Response) -> Bool {
+  [coding] = response.headers.all("content-encoding") else return false
+  coding.equals_no_case_ascii("gzip") or coding.equals_no_case_ascii("x-gzip")
+}
+
+// A Request's own `decompress` also applies to error pages. If one is cut off, its Retry-After is
+// lost, and a 429 or 503 isn't tried again. So this only decompresses a successful reply.
+fn decompress_page(take answer: web.SendResult) -> web.SendResult {
+  if edit answer is :response(response)
+      and response.ok()
+      and is_gzipped(response)
+      and not response.truncated
+      and not response.body.is_empty() {
+    response.body = gzip.decompress(
+      response.body,
+      json.max_size,
+      allow_trailing_data: true,
+    ) catch e {
+      if e is :too_big { return :too_large(response.status, :decompressed) }
+      return :truncated(response.status, :bad_gzip)
+    }
+  }
+
+  answer
+}
+
 // Whether this could be the start of a page, but isn't a whole one. Only its JSON can show that,
 // since a body may have no length, or the one that a proxy gave to the part that it got.
 fn is_cut_off(response: web.Response) -> Bool {
@@ -85,7 +112,7 @@ fn decode_page(response: web.Response) -> Page { json.decode_strict<Page>(respon
 // Sets `page` if the reply is one. Only other replies are looked at for a cut, so that a good page
 // isn't parsed twice.
 fn Server.send_once(self, path: Url, call: web.Request, edit page: Page?) -> web.SendResult {
-  answer = @api.send(path, call)
+  answer = decompress_page(@api.send(path, call))
   :response(response) = answer else return answer
   if not response.ok() { return answer }
 
@@ -99,9 +126,9 @@ fn Server.send_once(self, path: Url, call: web.Request, edit page: Page?) -> web
 fn Server.get(self, path: Url) -> Page {
   // One transaction may be very large, so a page may be as large as JSON can be.
   call = web.Request {
+    headers: [("accept-encoding", "gzip")],
     timeout: 1m,
     max_body: json.max_size,
-    decompress: true,
     allow_close_delimited: true,
     truncate_body: true,  // Otherwise a 429 or 503 whose body broke off isn't tried again.
   }

@@ -63,6 +63,7 @@ test "pages are asked for by position, and asked for again after a server error"
   with Http = edit http { expect server.page(none) == [] and server.page(7) == [] }
 
   expect server.name == "db-1"
+  expect http.sent.all(sent => sent.header("accept-encoding") == "gzip")
   expect http.sent.map(sent => sent.url) == [
     "https://db.example/admin/log?limit=50",
     "https://db.example/admin/log?limit=50&before=7",
