@@ -1,7 +1,7 @@
 # Notes
 
 ## Open questions about the spec
-Should a dependency through an ignored row still count? The ticket for `--ignore` says that a transaction whose only trouble is on ignored rows is recoverable. But SPEC.md and rule 2, which the ticket doesn't name, say that one that depends on a conflicting transaction never is. They clash if a transaction reads or writes an ignored row that a conflicting or dropped one wrote, and there rule 2 is kept: it gets `depends_on_conflict` or `depends_on_dropped` for that row. The price is that one real conflict which wrote a busy stock row holds back every later transaction on that row, until it's approved or redone. Dropping it doesn't free them. To free them, SPEC.md and rule 2 would have to leave ignored rows out of "depends on".
+None.
 
 ## Rules that must always hold
 1. Every stranded transaction is in the plan exactly once, with one verdict for the whole of it.
@@ -51,5 +51,6 @@ Should a dependency through an ignored row still count? The ticket for `--ignore
 - A later transaction's retry doesn't stand in a replay's way if the new leader then overwrote that row with a faithful retry of the write that the replay builds on.
 - A row has one cause. `retried_differently` comes before `written_since`, and that before `read_since`. The last two name the newest entry that still counts.
 - If `--out` is the decisions file, the run ends with exit code 2, so that the plan doesn't replace the decisions.
+- One real conflict that wrote a busy ignored row holds back every later transaction on that row, until it's approved or redone. Dropping it doesn't free them.
 - The search for the shared entry compares whole entries, ignored rows included.
 - A prefix that another one covers is still listed in `ignored`.

@@ -131,3 +131,9 @@ numbers go on from the list above.
     is slow. Should every 5xx be tried again?
 14. **A page over 1 GiB is only called "incomplete".** 1,000 entries of 1.1 MB exit 3 with "the response
     was incomplete". With `--page-size 100` they take 7 s. Should the message or README.md say so?
+
+## The owner's answers, 2027-01-08
+
+The three bugs above are fixed. So are points 2 and 8: a repeated option is refused, and so is a plan
+that would lose a transaction of the one it replaces. On point 1, a dependency through an ignored row
+still counts. The other points stand as the program has them.
