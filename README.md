@@ -43,7 +43,8 @@ change freely. A file that isn't a plan is replaced, and pipes and devices are j
 
 All the entries after the shared one are held in memory, and so are any heartbeats that lead up to
 it. With a million small ones after it on each server, a run took 5 seconds and 1.4 GB. A decision
-for each of them adds about a second and 150 MB.
+for each of them adds about a second and 150 MB. An earlier plan at `--out` is read whole, which at
+that size adds another second.
 
 ## Ignoring rows that will be rebuilt
 
@@ -224,7 +225,7 @@ The proofs are about runs that finish. They don't rule out a crash, which leaves
 
 **Only tested:**
 - Asking the right server for the right page over HTTP, the old leader first, and asking again after
-  a fault.
+  a fault or a reply that's cut off.
 - Decoding the pages and the decisions, which spellings count as the same contents, and writing the
   plan as JSON.
 - What the message says about a bad decision, and that the order of the list doesn't matter.
