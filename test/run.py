@@ -37,6 +37,7 @@ def last_plan():
 
 def review(stranded, later, shared=SHARED, handler=Pages, decisions=None, ignored=()):
     """`decisions` leads from an index into `stranded` to that decision's own fields."""
+    pathlib.Path("plan.json").unlink(missing_ok=True)  # It may list another log's transactions.
     with make_server(0, shared + stranded, shared + later) as server:
         server.RequestHandlerClass = handler
         threading.Thread(target=server.serve_forever, daemon=True).start()
