@@ -17,7 +17,7 @@ import ./plan { Plan, make_plan }
 import ./plan_file { WouldLose, save_or_print }
 import ./server { PageSize, Server }
 
-// There's no way around the check on what a plan replaces.
+// Nothing else writes a file, so no other code can skip the check on what a plan replaces.
 claim never uses files except [files.read, save_or_print]
 
 // Finds the transactions that a failover left behind, and sorts them by whether they still apply.
