@@ -6,8 +6,7 @@ import server/scenarios {
   main_host, peer_address, read_file, remove_file, run_command, set_peer, set_peer_behavior,
   write_file,
 }
-import ./log { Entry }
-import ./samples { log_of, page_of, with_weak_hashes }
+import ./samples { entry_json, log_of, page_json, page_of, with_weak_hashes }
 
 with scenarios
 
@@ -43,25 +42,8 @@ Databases is Peers {
     if @is_busy { @transactions[request.peer].push("cart=1") }
     if @is_rewriting { @transactions[request.peer][0] += " y" }
 
-    list = entries.map(entry => entry_json(entry))
-    FakeResponse {
-      body: json.object().put("server", request.peer).raw_list("entries", list).finish(),
-    }
+    FakeResponse { body: page_json(entries.map(entry => entry_json(entry)), request.peer) }
   }
-}
-
-fn entry_json(entry: Entry) -> Text {
-  var writes = Map<Text, json.RawJson>()
-  for row, value in entry.writes { writes[row] = value.sent }
-
-  json.object()
-    .put("position", entry.position)
-    .put("hash", entry.hash)
-    .put("parent", entry.parent)
-    .put("request", entry.request)
-    .put("reads", entry.reads.keys())
-    .put("writes", writes)
-    .finish()
 }
 
 fn Databases.set(edit self, name: Str, take transactions: List<Text>) {
@@ -271,8 +253,8 @@ test "a long search outlasts servers that fail every other call" {
 
 test "a server that ignores the position is refused" {
   with_tool(() => {
-    entry = `{"position": 9, "hash": "h9", "parent": "h8", "reads": [], "writes": {}}`
-    set_peer_behavior("db-1", Behavior { body: "\{\"server\": \"db-1\", \"entries\": [{entry}]}" })
+    entry = entry_json(log_of(List<Str>.filled(9, ""))[8])
+    set_peer_behavior("db-1", Behavior { body: page_json([entry]) })
     expect is_refused(compare(), 3, "the old leader: it sent position 9 where 8 belongs")
   })
 }
@@ -280,10 +262,8 @@ test "a server that ignores the position is refused" {
 test "a hash that's only the position proves nothing" {
   with_tool(() => {
     for name in ["db-1", "db-2"] {
-      entry = "\{\"position\": 1, \"hash\": \"1\", \"reads\": [\"{name}\"], \"writes\": \{}}"
-      set_peer_behavior(name, Behavior {
-        body: "\{\"server\": \"{name}\", \"entries\": [{entry}]}",
-      })
+      entry = entry_json(with_weak_hashes(log_of([name]))[0])
+      set_peer_behavior(name, Behavior { body: page_json([entry], name) })
     }
 
     expect is_refused(compare(), 3, "the same hash for different transactions at position 1")
@@ -686,7 +666,7 @@ fn expect_asked_again(spoiled: FakeResponse) {
 test "a cut page that a proxy passes on as a complete reply is asked for again" {
   with_tool(() => {
     entry = entry_json(log_of(["z=1", "a=1", "b=1"])[2])
-    page = "\{\"server\": \"db-1\", \"entries\": [{entry}]}"
+    page = page_json([entry])
     expect_asked_again(FakeResponse { body: page.first_bytes(each(90, 0)) })
   })
 }

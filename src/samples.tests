@@ -57,6 +57,25 @@ pub fn page_of(entries: [Entry], before: Int?, size: Int) -> List<Entry> {
     .reversed()
 }
 
+pub fn entry_json(entry: Entry) -> Text {
+  var writes = Map<Text, RawJson>()
+  for row, value in entry.writes { writes[row] = value.sent }
+
+  json.object()
+    .put("position", entry.position)
+    .put("hash", entry.hash)
+    .put("parent", entry.parent)
+    .put("request", entry.request)
+    .put("reads", entry.reads.keys())
+    .put("writes", writes)
+    .finish()
+}
+
+// Each entry is already JSON, and goes in as it's spelled, even if that's wrong.
+pub fn page_json(entries: [Text], server: Str = "db-1") -> Text {
+  "\{\"server\": \"{server}\", \"entries\": [{entries.join(", ")}]}"
+}
+
 pub fn search_logs(old_log: [Entry], new_log: [Entry], page_size: Int = 2) -> Search {
   search((side, before) => {
     page_of(if side is :old_leader { old_log } else { new_log }, before, page_size)

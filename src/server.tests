@@ -1,9 +1,7 @@
 import web
-import ./samples { value_of }
+import ./samples { page_json, value_of }
 
-fn page_with(entries: Str, server: Str = "db-1") -> web.SendResult {
-  web.reply(200, "\{\"server\": \"{server}\", \"entries\": [{entries}]}")
-}
+fn empty_page(server: Str = "db-1") -> web.SendResult { web.reply(200, page_json([], server)) }
 
 fn read_replies(take replies: List<web.SendResult>) -> List<Entry> {
   var http = web.FakeHttp { replies }
@@ -11,7 +9,7 @@ fn read_replies(take replies: List<web.SendResult>) -> List<Entry> {
   with Http = edit http { server.page(none) }
 }
 
-fn read_entries(entries: Str) -> List<Entry> { read_replies([page_with(entries)]) }
+fn read_entries(entry: Str) -> List<Entry> { read_replies([web.reply(200, page_json([entry]))]) }
 
 // A reply that has no length, and ends when the connection does.
 fn streamed(body: [u8]) -> web.SendResult {
@@ -58,7 +56,7 @@ test "an entry that could mislead the review is refused" {
 }
 
 test "pages are asked for by position, and asked for again after a server error" {
-  var http = web.FakeHttp { replies: [page_with(""), web.reply(500), page_with("")] }
+  var http = web.FakeHttp { replies: [empty_page(), web.reply(500), empty_page()] }
   var server = Server("https://db.example/admin", none, 50)
   with Http = edit http { expect server.page(none) == [] and server.page(7) == [] }
 
@@ -72,12 +70,12 @@ test "pages are asked for by position, and asked for again after a server error"
 }
 
 test "a page that's cut off, or that the server timed out on, is asked for again" {
-  fault = each(streamed(`{"server": "db-1", "ent`), web.reply(408))
-  expect read_replies([fault, page_with("")]) == []
+  fault = each(streamed(page_json([]).first_bytes(23)), web.reply(408))
+  expect read_replies([fault, empty_page()]) == []
 }
 
 test "a cut page that begins with a byte-order mark is asked for again" {
-  page = "\u{feff}" + `{"server": "db-1", "entries": []}`
+  page = "\u{feff}" + page_json([])
   expect read_replies([streamed(page.first_bytes(20)), streamed(page)]) == []
 }
 
@@ -85,7 +83,7 @@ test "a page is read the same wherever it's first cut, however it begins and is 
   row = `[-1.5e+3, true, false, null, "é😀\"\\\u00e9\ud83d\ude00\ud800 }]}", {"b": {}}]`
   entry = "\{\"position\": 12, \"hash\": \"h\", \"reads\": [], \"writes\": \{\"é\": {row}}}"
   start = each("", "\u{feff}") + each("", " \r\n\t")
-  page = "{start}\{\"server\": \"db-1\", \"entries\": [{entry}]}"
+  page = start + page_json([entry])
   maybe_truncated = each(false, true)
   whole = read_entries(entry)
   for size in 0..page.size {
@@ -95,7 +93,7 @@ test "a page is read the same wherever it's first cut, however it begins and is 
 }
 
 test "a reply that isn't a page at all isn't taken for one that was cut off" {
-  expect read_replies([streamed("<html>"), page_with("")]) fails json.Error { .. }
+  expect read_replies([streamed("<html>"), empty_page()]) fails json.Error { .. }
 }
 
 // The ways that a call can go wrong, though the next one may work.
@@ -113,14 +111,14 @@ fn Fault.reply(self, page: [u8]) -> web.SendResult {
 
 test "a page is read after any three passing faults, and given up after four" (faults: [Fault; 4]) {
   entry = `{"position": 1, "hash": "h", "reads": ["é"], "writes": {"a": [1.5e3, null]}}`
-  page = "\{\"server\": \"db-1\", \"entries\": [{entry}]}"
+  page = page_json([entry])
   replies = faults.map(fault => fault.reply(page)) + [streamed(page)]
   for first in 1..=4 { expect read_replies(replies[first..]) == read_entries(entry) }
   expect read_replies(replies) fails error.Error { .. }
 }
 
 test "pages from two servers behind one address are refused" {
-  var http = web.FakeHttp { replies: [page_with(""), page_with("", "db-2")] }
+  var http = web.FakeHttp { replies: [empty_page(), empty_page("db-2")] }
   var server = Server("https://db.example", none, 50)
   with Http = edit http {
     _ = server.page(none)
