@@ -19,12 +19,12 @@ const whole_plan: [u8] = embed "golden/plan.json"
 
 // ## Running the tool
 
-fn with_tool(scene: fn()) {
+pub fn with_tool(scene: fn()) {
   for name in ["db-1", "db-2"] { _ = peer_address(name) }  // This creates the servers.
   scenarios.run(main, autostart: false, scene)
 }
 
-fn compare(options: Str = "", variables: Str = "") -> CommandResult {
+pub fn compare(options: Str = "", variables: Str = "") -> CommandResult {
   run_command("{variables} --old {peer_address("db-1")} --new {peer_address("db-2")} {options}")
 }
 
@@ -34,7 +34,7 @@ fn is_name_in_code(word: Str) -> Bool {
   not word.starts_with(`"[`) and word.cut('.').1 is some(rest) and rest.contains("_")
 }
 
-fn is_refused(run: CommandResult, exit_code: Int, message: Str) -> Bool {
+pub fn is_refused(run: CommandResult, exit_code: Int, message: Str) -> Bool {
   expect not run.stderr.words().any(word => is_name_in_code(word))
   run.exit_code == exit_code and run.stdout == "" and run.stderr.contains(message)
 }
@@ -107,45 +107,6 @@ test "a server with an empty log gives a saved plan with nothing classified, and
     plan = json.parse(read_file("plan.json") else "")
     expect plan.at(member).json() == "\{\"server\":\"{name}\",\"last_position_examined\":null}"
     expect plan.at("stranded").json() == "null"
-  })
-}
-
-test "two addresses of one server are refused" {
-  with_tool(() => {
-    run = run_command("--old {peer_address("db-2")} --new {peer_address("db-2")}/")
-    expect is_refused(run, 2, "both lead to the server db-2")
-  })
-}
-
-test "a wrong command line is refused" {
-  with_tool(() => {
-    expect is_refused(
-      run_command("--old db-1 --new db-2"),
-      2,
-      "--old has to be an http or https URL",
-    )
-    expect is_refused(compare("--page-size 0"), 2, "--page-size")
-    expect is_refused(run_command(""), 2, "--old")
-  })
-}
-
-test "each token goes to its own server" {
-  with_tool(() => {
-    since = checkpoint()
-    expect compare(variables: "OLD_LEADER_TOKEN=token-1 NEW_LEADER_TOKEN=token-2").exit_code == 0
-    [to_old, to_new] = since.outgoing_calls("GET /log") else panic("there's a call to each server")
-    expect to_old.contains("token-1") and not to_old.contains("token-2")
-    expect to_new.contains("token-2") and not to_new.contains("token-1")
-  })
-}
-
-test "a token isn't sent to another machine over plain HTTP" {
-  with_tool(() => {
-    since = checkpoint()
-    variable = each("OLD_LEADER_TOKEN", "NEW_LEADER_TOKEN")
-    run = run_command("{variable}=token-1 --old http://db-1.example --new http://db-2.example")
-    expect is_refused(run, 2, "can only be sent to an https address")
-    expect not run.stderr.contains("token-1") and since.outgoing_calls("GET /log") == []
   })
 }
 
@@ -346,53 +307,6 @@ test "the plan doesn't replace the decisions" {
   })
 }
 
-// ## Ignored rows
-
-test "each --ignore counts, and the plan lists them" {
-  with_tool(() => {
-    Peers.set("db-2", ["z=1", "z=2", "stock stock=3", "#pay a=1", "cart=8"])
-    expect compare().stderr.ends_with("1 repeated, 0 recoverable, 3 conflicting.\n")
-    expect compare("--ignore sto").stderr.ends_with("1 repeated, 2 recoverable, 1 conflicting.\n")
-
-    run = compare("--ignore sto --ignore cart --ignore sto")
-    expect run.exit_code == 0
-      and run.stderr.ends_with("1 repeated, 3 recoverable, 0 conflicting.\n")
-    expect json.normalize(json.parse(run.stdout).at("ignored").json()) == `["cart","sto"]`
-  })
-}
-
-test "logs that differ only on an ignored row share no entry" {
-  with_tool(() => {
-    Peers.set("db-1", ["stock=1"])
-    Peers.set("db-2", ["stock=2"])
-    run = compare("--ignore stock")
-    expect run.exit_code == 1 and json.parse(run.stdout).at("ignored").item(0).text() == "stock"
-
-    Peers.weaken_hashes()
-    expect is_refused(compare("--ignore stock"), 3, "the same hash for different transactions")
-  })
-}
-
-test "an empty prefix is refused before any server is called" {
-  with_tool(() => {
-    since = checkpoint()
-    expect is_refused(compare(each(`--ignore ""`, `--ignore stock/ --ignore ""`)), 2, "--ignore")
-    expect since.outgoing_calls("GET /log") == []
-  })
-}
-
-test "with --ignore, other failures keep their exit codes" {
-  with_tool(() => {
-    set_peer("db-1", :down)
-    expect is_refused(
-      compare("--ignore stock/ --ignore sessions/ --ignore stock/"),
-      3,
-      "old leader",
-    )
-    expect is_refused(compare("--ignore stock/ --decisions absent.json"), 5, "absent.json")
-  })
-}
-
 // ## Replacing an earlier plan
 
 // Saves plan.json, which lists positions 2 and 3, and returns what it holds.
@@ -561,30 +475,6 @@ test "exit codes 2, 3 and 5 come before any trouble with --out" {
 
     set_peer("db-1", :down)
     expect is_refused(compare(options), 3, "old leader") and read_file("plan.json") == first
-  })
-}
-
-// ## Repeated options
-
-test "an option that's given twice is refused before any file is read or server called" {
-  with_tool(() => {
-    one = `[{"position": 2, "hash": "6a31", "decision": "redone", "new_position": 2}]`
-    write_file("one.json", one)
-    write_file("two.json", `[{"position": 3, "hash": "af29", "decision": "drop"}]`)
-    options: Text = each(
-      "--decisions one.json --decisions two.json",
-      "--decisions absent.json --ignore stock/ --decisions absent.json",
-      "--decisions one.json --decisions two.json --out one.json",
-      "--decisions one.json --decisions=one.json",
-      "--out first.json --out second.json",
-      "--page-size 1000 --page-size 1000",
-      "--old {peer_address("db-1")}",
-      "--new {peer_address("db-2")}",
-    )
-
-    since = checkpoint()
-    expect is_refused(compare(options), 2, "{options.cut(' ').0} was given twice")
-    expect since.outgoing_calls("GET /log") == [] and read_file("one.json") == one
   })
 }
 
