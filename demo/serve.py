@@ -37,6 +37,10 @@ def chain(transactions):
     return entries
 
 
+def page_json(server, entries):
+    return f'{{"server": "{server}", "entries": [{", ".join(entries)}]}}'.encode()
+
+
 class Pages(http.server.BaseHTTPRequestHandler):
     def do_GET(self):
         url = urllib.parse.urlsplit(self.path)
@@ -47,7 +51,7 @@ class Pages(http.server.BaseHTTPRequestHandler):
         end = min(int(query.get("before", len(entries) + 1)) - 1, len(entries))
         page = reversed(entries[max(end - int(query["limit"]), 0):end])
 
-        body = f'{{"server": "{name}", "entries": [{", ".join(page)}]}}'.encode()
+        body = page_json(name, page)
         self.send_response(200)
         self.send_header("Content-Type", "application/json")
         self.send_header("Content-Length", str(len(body)))

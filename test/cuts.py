@@ -1,39 +1,17 @@
 #!/usr/bin/env python3
-# Cuts the old leader's first reply to the built program, $PROGRAM, on a real socket. Whatever its
+# Cuts the old leader's first replies to the built program, $PROGRAM, on a real socket. Whatever its
 # status, encoding and framing, the program has to ask again and print the usual plan.
 import concurrent.futures
 import gzip
 import itertools
-import os
-import pathlib
-import subprocess
-import sys
-import threading
-import time
 
-sys.dont_write_bytecode = True
-sys.path.insert(0, str(pathlib.Path(__file__).resolve().parent.parent / "demo"))
-from serve import LATER, SHARED, STRANDED, Pages, chain, make_server
+from harness import SHARED, STRANDED, chain, page_json, run_program, servers
 
 
-class FirstReply(Pages):
-    def do_GET(self):
-        if self.path.startswith("/old"):
-            self.server.call_times.append(time.monotonic())
-            if len(self.server.call_times) == 1:
-                return self.wfile.write(self.server.first_reply)
-        super().do_GET()
-
-
-def run(first_reply):
+def run(*first_replies):
     """Returns the exit code, the plan, and when the old leader was called."""
-    with make_server(0, SHARED + STRANDED, SHARED + LATER) as server:
-        server.RequestHandlerClass, server.first_reply, server.call_times = FirstReply, first_reply, []
-        threading.Thread(target=server.serve_forever, args=[0.01], daemon=True).start()
-        url = f"http://127.0.0.1:{server.server_port}"
-        command = [os.environ["PROGRAM"], "--old", f"{url}/old", "--new", f"{url}/new"]
-        done = subprocess.run(command, capture_output=True, timeout=60)
-        server.shutdown()
+    with servers(first_replies=first_replies) as server:
+        done = run_program(server)
     return done.returncode, done.stdout, server.call_times
 
 
@@ -54,13 +32,13 @@ def reply(status, body, encoding=None, framing="own length", size=None, headers=
     return "\r\n".join(lines + ["", ""]).encode() + sent
 
 
-PAGE = f'{{"server": "db-1", "entries": [{", ".join(reversed(chain(SHARED + STRANDED)))}]}}'.encode()
+PAGE = page_json("db-1", reversed(chain(SHARED + STRANDED)))
 PAGES = [PAGE, b"\xef\xbb\xbf" + PAGE]
 ERROR_PAGE = b"<html>The server is busy. Please try again later.</html>"
 FRAMINGS = ["no length", "own length", "proxy's length", "proxy's chunks"]
 
 _, usual_plan, _ = run(reply(200, PAGE))
-assert b"4 transactions stranded" in usual_plan
+assert "4 transactions stranded" in usual_plan
 
 
 def expect_usual_plan(replies, calls, wait=0):
@@ -87,3 +65,8 @@ expect_usual_plan([head[:size] for head in heads for size in range(len(head))], 
 # A cut doesn't hide how long a busy server asked to be left alone.
 busy = itertools.product([429, 503], [ERROR_PAGE], [None, "gzip"], FRAMINGS, [20])
 expect_usual_plan([reply(*how, headers=["Retry-After: 1"]) for how in busy], calls=2, wait=1)
+
+# Three replies in a row break off, each in its own way, and the last try gets the page.
+starts = [b"503 Busy\r\nContent-Length: 99", b"200 OK\r\nContent-Length: 99", b"200 OK"]
+code, plan, times = run(*[b"HTTP/1.0 " + start + b"\r\n\r\n" + PAGE[:14] for start in starts])
+assert (code, plan, len(times)) == (0, usual_plan, 4)

@@ -2,22 +2,14 @@
 # Gives the built program, $PROGRAM, real links, pipes and devices as --out.
 import pathlib
 import subprocess
-import sys
-import threading
 
-sys.dont_write_bytecode = True
-sys.path.insert(0, str(pathlib.Path(__file__).resolve().parent.parent / "demo"))
-from serve import LATER, SHARED, STRANDED, make_server
+from harness import SHARED, STRANDED, run_program, servers
 
 
 def run(rest, stranded=STRANDED):
     """`rest` is the end of a shell command. Returns its exit code and what it printed."""
-    with make_server(0, SHARED + stranded, SHARED + LATER) as server:
-        threading.Thread(target=server.serve_forever, args=[0.01], daemon=True).start()
-        url = f"http://127.0.0.1:{server.server_port}"
-        command = f'"$PROGRAM" --old {url}/old --new {url}/new {rest}'
-        done = subprocess.run(command, shell=True, capture_output=True, text=True, timeout=60)
-        server.shutdown()
+    with servers(old=SHARED + stranded) as server:
+        done = run_program(server, rest)
     return done.returncode, done.stdout
 
 

@@ -4,23 +4,10 @@
 import json
 import os
 import pathlib
-import subprocess
+import shlex
 import sys
-import threading
 
-sys.dont_write_bytecode = True
-sys.path.insert(0, str(pathlib.Path(__file__).resolve().parent.parent / "demo"))
-from serve import LATER, SHARED, STRANDED, Pages, chain, make_server, transaction
-
-
-class BrokenPages(Pages):
-    """Closes the connection partway through its first three replies."""
-    faults = [b"200 OK", b"200 OK\r\nContent-Length: 99", b"503 Busy\r\nContent-Length: 99"]
-
-    def do_GET(self):
-        if not self.faults:
-            return super().do_GET()
-        self.wfile.write(b"HTTP/1.0 " + self.faults.pop() + b'\r\n\r\n{"server": "db')
+from harness import LATER, SHARED, STRANDED, chain, run_program, servers, transaction
 
 
 def write_decisions(entries, decisions):
@@ -35,20 +22,16 @@ def last_plan():
     return json.loads(pathlib.Path("plan.json").read_text())
 
 
-def review(stranded, later, shared=SHARED, handler=Pages, decisions=None, ignored=()):
+def review(stranded, later, shared=SHARED, decisions=None, ignored=()):
     """`decisions` leads from an index into `stranded` to that decision's own fields."""
     pathlib.Path("plan.json").unlink(missing_ok=True)  # It may list another log's transactions.
-    with make_server(0, shared + stranded, shared + later) as server:
-        server.RequestHandlerClass = handler
-        threading.Thread(target=server.serve_forever, daemon=True).start()
-        url = f"http://127.0.0.1:{server.server_port}"
-        command = [os.environ["PROGRAM"], "--old", f"{url}/old", "--new", f"{url}/new", "--out", "plan.json"]
-        command += [f"--ignore={prefix}" for prefix in ignored]
-        if decisions:
-            write_decisions(chain(shared + stranded)[len(shared):], decisions)
-            command += ["--decisions", "decisions.json"]
-        subprocess.run(command, check=True, timeout=300)
-        server.shutdown()
+    options = ["--out", "plan.json"] + [f"--ignore={prefix}" for prefix in ignored]
+    if decisions:
+        write_decisions(chain(shared + stranded)[len(shared):], decisions)
+        options += ["--decisions", "decisions.json"]
+    with servers(shared + stranded, shared + later) as server:
+        done = run_program(server, shlex.join(options), timeout=300)
+    assert done.returncode == 0, done.stderr
 
     plan = last_plan()
     assert plan["last_shared_entry"]["position"] == len(shared)
@@ -59,7 +42,6 @@ def review(stranded, later, shared=SHARED, handler=Pages, decisions=None, ignore
 
 
 assert review(STRANDED, LATER) == ["repeated", "recoverable", "conflicting", "conflicting"]
-assert review(STRANDED, LATER, handler=BrokenPages) == review(STRANDED, LATER)
 
 # README.md's second round.
 decisions = {2: {"decision": "drop", "note": "refunded"}, 3: {"decision": "drop"}}
