@@ -1,6 +1,6 @@
 // Tests --decisions, on the whole program.
 import json
-import server/scenarios { Peers, checkpoint, read_file, write_file }
+import server/scenarios { Peers, checkpoint, read_file, set_peer, write_file }
 import ./fake_servers { Databases }
 import ./main { compare, is_refused, with_tool }
 import ./samples { log_of }
@@ -61,17 +61,21 @@ test "a bad file of decisions is refused before any server is called" {
         + `{"position": 5, "hash": "af29", "decision": "drop"},`
         + `{"position": 4071, "hash": "6a31", "decision": "redone", "new_position": 7}]`,
     )
+    write_file("keep.json", `[{"position": 2, "hash": "6a31", "decision": "keep"}]`)
     (file, problem) = each(
       ("absent.json", "no such file"),
       ("unseen.json", "seen_through"),
       ("mixed.json", "new_position"),
       ("twice.json", "position 4071"),
+      ("keep.json", "[0].decision"),
     )
 
+    contents = read_file(file)
     since = checkpoint()
     run = compare("--decisions {file} --out plan.json")
     expect is_refused(run, 5, file) and run.stderr.contains(problem)
     expect since.outgoing_calls("GET /log") == [] and read_file("plan.json") == "earlier"
+    expect read_file(file) == contents
   })
 }
 
@@ -97,6 +101,18 @@ test "a decision that doesn't fit the logs is named, and an earlier plan is kept
     decide([decision])
     expect is_refused(compare("--decisions decisions.json --out plan.json"), 5, problem)
     expect read_file("plan.json") == "earlier"
+  })
+}
+
+test "a decision's position isn't checked until the logs have been read" {
+  with_tool(() => {
+    zero = `[{"position": 0, "hash": "6a31", "decision": "drop", "note": null}]`
+    write_file("zero.json", zero)
+    expect is_refused(compare("--decisions zero.json"), 5, "that position isn't stranded")
+
+    set_peer("db-1", :down)
+    expect is_refused(compare("--decisions zero.json"), 3, "old leader")
+    expect read_file("zero.json") == zero
   })
 }
 

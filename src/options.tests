@@ -18,6 +18,14 @@ test "a wrong command line is refused" {
     )
     expect is_refused(compare("--page-size 0"), 2, "--page-size")
     expect is_refused(run_command(""), 2, "--old")
+    expect is_refused(run_command("--old {peer_address("db-1")}"), 2, "--new")
+  })
+}
+
+test "a wrong URL is refused before the decisions are read" {
+  with_tool(() => {
+    rest = "--new ftp://127.0.0.1/new --decisions absent.json"
+    expect is_refused(run_command("--old {peer_address("db-1")} {rest}"), 2, "--new")
   })
 }
 

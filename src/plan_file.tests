@@ -67,6 +67,36 @@ test "the plan doesn't replace the decisions" {
   })
 }
 
+const one_drop = `[{"position": 2, "hash": "6a31", "decision": "drop"}]`
+
+test "the decisions as --out are refused before the search, and a path below them isn't" {
+  with_tool(() => {
+    write_file("mine.json", one_drop)
+    set_peer("db-1", :down)
+    expect is_refused(compare("--decisions mine.json --out ./mine.json"), 2, "same file")
+    expect is_refused(compare("--decisions mine.json --out mine.json/plan.json"), 3, "old leader")
+    expect read_file("mine.json") == one_drop
+  })
+}
+
+test "a plan that's given as both --decisions and --out is refused as bad decisions" {
+  with_tool(() => {
+    Peers.set("db-1", ["z=1"])
+    plan = compare().stdout
+    write_file("plan.json", plan)
+    expect is_refused(compare("--decisions plan.json --out plan.json"), 5, "plan.json")
+    expect read_file("plan.json") == plan
+  })
+}
+
+test "whatever fails, the decisions aren't replaced" {
+  with_tool(() => {
+    decide([])
+    expect simulate(() => compare("--decisions decisions.json --out decisions.json")).exit_code != 0
+    expect read_file("decisions.json") == "[]"
+  })
+}
+
 // ## Replacing an earlier plan
 
 test "a plan isn't replaced by one that lacks a transaction of it" {
