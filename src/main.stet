@@ -14,11 +14,11 @@ import ./decisions_file { DecidedTwice, parse_decisions }
 import ./fork { Search, Side }
 import ./ignored_rows { Prefix }
 import ./plan { Plan, make_plan }
-import ./plan_file { WouldLose, save_or_print }
+import ./plan_file { WouldLose }
 import ./server { PageSize, Server }
 
 // Nothing else writes a file, so no other code can skip the check on what a plan replaces.
-claim never uses files except [files.read, save_or_print]
+claim never uses files except [files.read, plan_file.save]
 
 // Finds the transactions that a failover left behind, and sorts them by whether they still apply.
 // If a server needs a bearer token, set OLD_LEADER_TOKEN or NEW_LEADER_TOKEN.
@@ -92,18 +92,17 @@ fn read_decisions(options: Options) -> Decisions {
   }
 }
 
-// The decisions are a person's work, and can't be made again from the servers as a plan can.
-fn check_out_spares_decisions(options: Options) {
-  input = options.decisions else return
-  out = options.out else return
-  is_same = io.is_same_file(input.path(), out.path()) catch e {
-    fail Failure.not_written("can't write the plan: {e}")
-  }
+// The decisions are a person's work, so a plan must never be saved over them.
+type OutTarget = decisions_file | elsewhere | unknown(io.Error)
 
-  if is_same {
-    fail Failure.bad_setting("--out and --decisions are the same file")
-  }
+fn out_target(options: Options) -> OutTarget {
+  input = options.decisions else return :elsewhere
+  out = options.out else return :elsewhere
+  is_same = io.is_same_file(input.path(), out.path()) catch e { return :unknown(e) }
+  if is_same { :decisions_file } else { :elsewhere }
 }
+
+fn out_is_decisions() -> Failure { :bad_setting("--out and --decisions are the same file") }
 
 fn page_name(before: Int?) -> LogLine {
   if before is some(position) { "the page before position {position}" } else { "the newest page" }
@@ -134,8 +133,8 @@ fn review(options: Options) -> Plan {
   var (old_leader, new_leader) = connect(options)
   decisions = read_decisions(options)
 
-  // If --out is out of reach, `run` says so once the other failures have had their turn.
-  check_out_spares_decisions(options) catch :not_written(_) {}
+  // Any other trouble with --out waits for `write_plan`, since exit codes 2, 3 and 5 come first.
+  if out_target(options) is :decisions_file { fail out_is_decisions() }
 
   search = search_servers(edit old_leader, edit new_leader)
   old_name = old_leader.name else panic("a search reads a page from each server")
@@ -151,14 +150,31 @@ fn review(options: Options) -> Plan {
   }
 }
 
-fn write_plan(plan: Plan, out: Path?) {
-  save_or_print(plan, out) catch e {
-    reason: LogLine = match e {
-      io.Error(error) => "{error}"
-      WouldLose(lost) => "{out?.display() else "--out"} lists a transaction at position {lost.position} that the new plan doesn't, so choose another path"
-    }
+fn unwritable(reason: LogLine) -> Failure { :not_written("can't write the plan: {reason}") }
 
-    fail Failure.not_written("can't write the plan: {reason}")
+fn print_plan(plan: Plan) {
+  plan_file.print(plan) catch e { fail unwritable("{e}") }
+}
+
+fn save_plan(plan: Plan, path: Path) {
+  plan_file.save(plan, path) catch e {
+    match e {
+      io.Error(error) => fail unwritable("{error}")
+      WouldLose(lost) => fail unwritable(
+        "{path.display()} lists a transaction at position {lost.position} that the new plan doesn't, so choose another path"
+      )
+    }
+  }
+}
+
+fn write_plan(plan: Plan, options: Options) {
+  out = options.out else return print_plan(plan)
+
+  // The search may have taken long, so what `review` saw before it isn't relied on.
+  match out_target(options) {
+    :decisions_file => fail out_is_decisions()
+    :unknown(error) => fail unwritable("{error}")
+    :elsewhere => save_plan(plan, out.path())
   }
 }
 
@@ -184,8 +200,7 @@ fn run(options: Options) -> u8 {
   }
 
   plan = review(options)
-  check_out_spares_decisions(options)
-  write_plan(plan, options.out?.path())
+  write_plan(plan, options)
   io.report(if plan.stranded is none { 1 } else { 0 }, system.unquoted_line(plan.summary))
 }
 

@@ -1,5 +1,5 @@
-// Saves a plan at --out. The plan that's there may be the last copy of what it lists, since the old
-// leader forgets those transactions when it rejoins as a standby.
+// Prints a plan, or saves it at --out. The plan that's there may be the last copy of what it lists,
+// since the old leader forgets those transactions when it rejoins as a standby.
 import io
 import json { Json, RawJson }
 import ./plan { Item, Plan }
@@ -66,11 +66,13 @@ fn save_file(plan: Plan, path: Path) {
   }
 }
 
-// Prints the plan if there's no path.
-pub fn save_or_print(plan: Plan, out: Path?) {
-  if out is some(path) and (io.stat(path)?.kind else :file) is :file {
+// Only a file can hold an earlier plan, so a pipe or a device is just written.
+pub fn save(plan: Plan, path: Path) {
+  if (io.stat(path)?.kind else :file) is :file {
     save_file(plan, path)
   } else {
-    io.save_or_print(out, add => add(plan_text(plan)))
+    io.save_or_print(path, add => add(plan_text(plan)))
   }
 }
+
+pub fn print(plan: Plan) { io.with_stdout(add => add(plan_text(plan))) }
