@@ -1,55 +1,10 @@
 // Reads pages of one database server's log over HTTP.
 import error
 import gzip
-import json { Json, RawJson }
+import json
 import web
-import ./log { Entry, Position, Row, Value }
-
-// An empty name would match every other empty one.
-type Name = Text where not it.is_empty(), "can't be empty"
-
-// `reads` has no default, since a transaction whose reads were left out could pass for recoverable.
-data SentEntry is Json {
-  position: Position,
-  hash: Name,
-  parent: Name?,
-  request: Name?,
-  reads: List<Row>,
-  writes: Map<Row, RawJson>,
-}
-
-data Page is Json { server: Name, entries: List<SentEntry> }
-
-spec fn is_as_sent(entry: Entry, sent: SentEntry) -> Bool {
-  entry.position == sent.position
-    and entry.hash == sent.hash
-    and entry.parent == sent.parent
-    and entry.request == sent.request
-    and (every row: Row { entry.reads.has(row) == sent.reads.has(row) })
-    and (every row: Row { entry.writes.has(row) == sent.writes.has(row) })
-    and every row, raw in sent.writes {
-      entry.writes.get(row) is some(value)
-        and identical(value.sent, raw)
-        and json.normalize(raw.text()) returns spelling
-        and entry.wrote(row) == spelling
-    }
-}
-
-fn entry_from(take sent: SentEntry) -> Entry {
-  claim is_as_sent(result, old sent)
-
-  var writes = Map<Row, Value>()
-  for row, raw in sent.writes { writes[row] = Value(raw) }
-
-  Entry {
-    position: sent.position,
-    hash: sent.hash,
-    parent: sent.parent,
-    request: sent.request,
-    reads: Set.of(sent.reads),
-    writes,
-  }
-}
+import ./log { Entry, Position }
+import ./log_page { Page, decode_page, entry_from, is_as_sent }
 
 pub type PageSize = Int where it >= 1
 
@@ -106,9 +61,6 @@ fn is_cut_off(response: web.Response) -> Bool {
     and not text.starts_with(completed)
 }
 
-// This is strict so that a misspelled "request" is refused, and doesn't hide the retries.
-fn decode_page(response: web.Response) -> Page { json.decode_strict<Page>(response.full_body()) }
-
 // Sets `page` if the reply is one. Only other replies are looked at for a cut, so that a good page
 // isn't parsed twice.
 fn Server.send_once(self, path: Url, call: web.Request, edit page: Page?) -> web.SendResult {
@@ -116,7 +68,7 @@ fn Server.send_once(self, path: Url, call: web.Request, edit page: Page?) -> web
   :response(response) = answer else return answer
   if not response.ok() { return answer }
 
-  page = decode_page(response) catch _ { none }
+  page = decode_page(response.full_body()) catch _ { none }
   if page is none and is_cut_off(response) { return :truncated(response.status, :ended_early) }
   answer
 }
@@ -141,7 +93,7 @@ fn Server.get(self, path: Url) -> Page {
   }
 
   response = answer.require_success(call)
-  page else decode_page(response)  // This fails with what's wrong.
+  page else decode_page(response.full_body())  // This fails with what's wrong.
 }
 
 // Returns the entries from just before a position, or from the end of the log, newest first.
