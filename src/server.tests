@@ -59,6 +59,18 @@ test "a reply that isn't a page at all isn't taken for one that was cut off" {
   expect read_replies([streamed("<html>"), empty_page()]) fails json.Error { .. }
 }
 
+test "a page that's too large isn't asked for again, even if it's gzipped" {
+  :response(start) = web.reply(200, "\{", [("content-encoding", each("identity", "gzip"))])
+    else panic("a reply is a response")
+  too_large = web.Response { ..start, truncated: true, truncation_accepted: true }
+  expect read_replies([:response(too_large), empty_page()]) fails error.Error { .. }
+}
+
+test "a 204 isn't asked for again, even if it says that it's gzipped" {
+  no_content = web.reply(204, "", [("content-encoding", each("identity", "gzip"))])
+  expect read_replies([no_content, empty_page()]) fails json.Error { .. }
+}
+
 // The ways that a call can go wrong, though the next one may work.
 type Fault = turned_away(u8) | cut_off(u8) | broke_off | timed_out
 
