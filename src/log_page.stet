@@ -20,6 +20,10 @@ pub data Page is Json { server: Name, entries: List<SentEntry> }
 // This is strict so that a misspelled "request" is refused, and doesn't hide the retries.
 pub fn decode_page(body: [u8]) -> Page { json.decode_strict<Page>(body) }
 
+pub spec fn is_last_decoded(page: Page) -> Bool {
+  last json.decode_strict<Page> returned decoded and identical(decoded, page)
+}
+
 pub spec fn is_as_sent(entry: Entry, sent: SentEntry) -> Bool {
   entry.position == sent.position
     and entry.hash == sent.hash
