@@ -1,6 +1,6 @@
 // Decides which stranded transactions still apply on the new leader.
-import ./decisions { Choice, are_in_range }
-import ./ignored_rows { Prefix, is_ignored }
+import ./failover { Failover }
+import ./ignored_rows { is_ignored }
 import ./later_work { LaterWork, lists_last_writes, note_writes }
 import ./log { Entry, Position, Row }
 import ./retries { Match, find_retries_at_risk, is_match, lists_retries_at_risk, match_all }
@@ -28,12 +28,10 @@ fn Verdict.spreads_conflict(self) -> Bool {
   self is :conflicting(_) | :dropped | :repeated(_, true)
 }
 
-// The stranded transactions that have been judged so far, which are the first of `stranded`.
+// The stranded transactions that have been judged so far, which are the first of the failover's.
 type Review {
-  stranded: [Entry],
+  failover: Failover,
   later: LaterWork,
-  choices: [Choice],
-  ignored: [Prefix],
   matches: List<Match>,
   retries_at_risk: List<Map<Row, Size>>,
   verdicts: List<Verdict> = [],
@@ -43,55 +41,56 @@ type Review {
   // compared once, and not for each transaction that touches the row.
   is_restored: Map<Row, Bool> = Map(),
 }
-  claim @verdicts.size <= @stranded.size
-  claim lists_last_writes(@last_writers, @stranded[..@verdicts.size])
-  claim @choices.size == @stranded.size and @matches.size == @stranded.size
-  claim every at, found in @matches { is_match(@stranded, @later.entries, @choices, at, found) }
-  claim @retries_at_risk.size == @stranded.size or every choice in @choices { choice is :undecided }
+  claim identical(@later.entries, @failover.later)
+  claim @verdicts.size <= @failover.stranded.size
+  claim lists_last_writes(@last_writers, @failover.stranded[..@verdicts.size])
+  claim @failover.choices.size == @failover.stranded.size
+    and @matches.size == @failover.stranded.size
+  claim every at, found in @matches { is_match(@failover, at, found) }
+  claim @retries_at_risk.size == @failover.stranded.size
+    or every choice in @failover.choices { choice is :undecided }
   claim every at, index in @retries_at_risk {
-    lists_retries_at_risk(@stranded, @later.entries, @matches, at, index)
+    lists_retries_at_risk(@failover, @matches, at, index)
   }
-  claim every at, verdict in @verdicts {
-    rules.all_hold(@stranded, @later.entries, @choices, @ignored, @verdicts[..at], verdict)
-  }
+  claim every at, verdict in @verdicts { rules.all_hold(@failover, @verdicts[..at], verdict) }
   claim every row, source in @last_writers {
     if @verdicts[source] is :repeated(retry, _) {
-      @is_restored.get(row) == (@later.entries[retry].wrote(row) == @stranded[source].wrote(row))
+      @is_restored.get(row)
+        == (@later.entries[retry].wrote(row) == @failover.stranded[source].wrote(row))
     }
   }
 
 // Returns how many of the new leader's entries the next stranded transaction's approval excuses.
 fn Review.excused(self) -> Size {
-  if @choices[@verdicts.size] is :approve(seen) { seen } else { 0 }
+  if @failover.choices[@verdicts.size] is :approve(seen) { seen } else { 0 }
 }
 
 // Returns what stops the next stranded transaction from reading this row, or from writing it.
 fn Review.conflict_on(self, row: Str, is_written: Bool) -> Conflict? {
   claim if @is_held_back(row) { result is not none }
-  claim if @stranded.get(@verdicts.size) is some(entry)
+  claim if @failover.stranded.get(@verdicts.size) is some(entry)
       and @matches[@verdicts.size] is :unmatched
       and rules.touches(entry, row)
       and entry.writes.has(row) == is_written {
-    (result is not none)
-      == rules.is_in_the_way(@stranded, @later.entries, @choices, @ignored, @verdicts, row)
+    (result is not none) == rules.is_in_the_way(@failover, @verdicts, row)
   }
 
   claim if result is some(conflict) {
-    rules.row_of(conflict) == row and rules.is_allowed_cause(@ignored, conflict)
+    rules.row_of(conflict) == row and rules.is_allowed_cause(@failover, conflict)
   }
 
   claim if result is some(conflict)
-      and @stranded.get(@verdicts.size) is some(entry)
+      and @failover.stranded.get(@verdicts.size) is some(entry)
       and @matches[@verdicts.size] is :unmatched
       and entry.writes.has(row) == is_written {
-    rules.is_true(@stranded, @later.entries, @choices, @verdicts, conflict)
+    rules.is_true(@failover, @verdicts, conflict)
   }
 
   // Rebuilding a row doesn't mend what was built on a transaction that won't be replayed.
-  if is_ignored(@ignored, row) and not @is_held_back(row) { return none }
+  if is_ignored(@failover.ignored, row) and not @is_held_back(row) { return none }
 
   source = @last_writers.get(row) else return @clash(row, is_written, restored_by: none)
-  writer = @stranded[source]
+  writer = @failover.stranded[source]
   match @verdicts[source] {
     :conflicting(_) | :repeated(_, true) => :depends_on_conflict(row, writer.position)
     :dropped => :depends_on_dropped(row, writer.position)
@@ -183,7 +182,7 @@ fn Review.conflicts(self, entry: Entry) -> List<Conflict> {
 
 fn Review.is_held_back(self, row: Str) -> Bool {
   claim result == any at, verdict in @verdicts {
-    rules.is_held_back(verdict) and @stranded[at].writes.has(row)
+    rules.is_held_back(verdict) and @failover.stranded[at].writes.has(row)
   }
 
   @last_writers.get(row) is some(source) and @verdicts[source].spreads_conflict()
@@ -194,13 +193,14 @@ fn Review.depends_on_conflict(self, entry: Entry) -> Bool {
 }
 
 fn Review.judge(self, entry: Entry) -> Verdict {
-  proved require @verdicts.size < @stranded.size and identical(entry, @stranded[@verdicts.size])
-  claim rules.all_hold(@stranded, @later.entries, @choices, @ignored, @verdicts, result)
+  proved require @verdicts.size < @failover.stranded.size
+    and identical(entry, @failover.stranded[@verdicts.size])
+  claim rules.all_hold(@failover, @verdicts, result)
 
   match @matches[@verdicts.size] {
     :retried(retry) => :repeated(retry, @depends_on_conflict(entry))
-    _ if @choices[@verdicts.size] is :drop => :dropped
-    :reused(earlier) => :conflicting([:request_reused(@stranded[earlier].position)])
+    _ if @failover.choices[@verdicts.size] is :drop => :dropped
+    :reused(earlier) => :conflicting([:request_reused(@failover.stranded[earlier].position)])
     :done_twice(other) => :conflicting([:done_twice(@later.entries[other].position)])
     :unmatched => {
       conflicts = @conflicts(entry)
@@ -223,10 +223,10 @@ fn note_retry(edit is_restored: Map<Row, Bool>, original: Entry, retry: Entry) {
 }
 
 fn Review.judge_next(edit self) {
-  claim identical(@stranded, old @stranded) and identical(@later, old @later)
+  claim identical(@failover, old @failover) and identical(@later, old @later)
 
   at = @verdicts.size
-  entry = @stranded[at]
+  entry = @failover.stranded[at]
   @verdicts.push(@judge(entry))
   note_writes(edit @last_writers, entry, at)
   if @verdicts[at] is :repeated(retry, _) {
@@ -234,31 +234,24 @@ fn Review.judge_next(edit self) {
   }
 }
 
-// Returns a verdict for each of `stranded`. Both logs begin after the shared entry, oldest first.
-pub fn classify(
-  stranded: [Entry],
-  later: [Entry],
-  choices: [Choice],
-  ignored: [Prefix],
-) -> List<Verdict> {
-  proved require are_in_range(choices, stranded, later)
-  claim result.size == stranded.size
-  claim every at, verdict in result {
-    rules.all_hold(stranded, later, choices, ignored, result[..at], verdict)
-  }
+// Returns a verdict for each stranded transaction.
+pub fn classify(failover: Failover) -> List<Verdict> {
+  proved require failover.has_valid_choices()
+  claim result.size == failover.stranded.size
+  claim every at, verdict in result { rules.all_hold(failover, result[..at], verdict) }
 
-  work = LaterWork(later)
-  matches = match_all(stranded, work, choices)
+  work = LaterWork(failover.later)
+  matches = match_all(failover, work)
 
   // Only a decision can put a retry at risk, so a first round doesn't pay for looking.
-  is_first_round = choices.all(choice => choice is :undecided)
+  is_first_round = failover.choices.all(choice => choice is :undecided)
   retries_at_risk = if is_first_round {
     List<Map<Row, Size>>()
   } else {
-    find_retries_at_risk(stranded, later, matches)
+    find_retries_at_risk(failover, matches)
   }
 
-  var review = Review { stranded, later: work, choices, ignored, matches, retries_at_risk }
-  while review.verdicts.size < stranded.size { review.judge_next() }
+  var review = Review { failover, later: work, matches, retries_at_risk }
+  while review.verdicts.size < failover.stranded.size { review.judge_next() }
   review.verdicts
 }

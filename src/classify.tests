@@ -1,3 +1,5 @@
+import ./decisions { Choice }
+import ./ignored_rows { Prefix }
 import ./samples { log_of }
 
 // `first` has the choices for the first transactions, and the rest are undecided.
@@ -8,7 +10,7 @@ fn verdicts(
   ignored: [Prefix] = [],
 ) -> List<Verdict> {
   choices = List.filled_by(stranded.size, at => first.get(at) else Choice.undecided)
-  classify(log_of(stranded), log_of(later), choices, ignored)
+  classify(Failover { stranded: log_of(stranded), later: log_of(later), choices, ignored })
 }
 
 test "work on rows that the new leader left alone is recoverable" {

@@ -2,6 +2,7 @@
 import random
 import ./classify { Verdict, classify }
 import ./decisions { Choice }
+import ./failover { Failover }
 import ./ignored_rows { Prefix }
 import ./log { Entry }
 import ./samples { log_of }
@@ -38,7 +39,7 @@ fn random_prefixes(edit rng: random.Rng) -> List<Prefix> {
 // About half of the new leader's transactions are copies of stranded ones. Each failover is checked
 // with no decisions, and then with some. Each of those is checked with no rows ignored, and with
 // some.
-fn for_many_failovers(seed: u64, check: fn([Entry], [Entry], [Choice], [Prefix])) {
+fn for_many_failovers(seed: u64, check: fn(Failover)) {
   var rng = random.new(seed)
   for _ in 0..30 {
     var stranded = List<Text>(), later = List<Text>()
@@ -52,8 +53,9 @@ fn for_many_failovers(seed: u64, check: fn([Entry], [Entry], [Choice], [Prefix])
     new_log = log_of(later.map(words => words[..]))
     var choices = List.filled(stranded.size, Choice.undecided)
     for _ in 0..5 {
-      check(old_log, new_log, choices, [])
-      check(old_log, new_log, choices, random_prefixes(edit rng))
+      failover = Failover { stranded: old_log, later: new_log, choices, ignored: [] }
+      check(failover)
+      check(Failover { ..failover, ignored: random_prefixes(edit rng) })
       for edit choice in choices { choice = random_choice(edit rng, later.size) }
     }
   }
@@ -78,11 +80,14 @@ table class_of(verdict: Verdict) -> Class {
   :dropped        => :dropped
 }
 
-fn rests_on_conflict(stranded: [Entry], classes: [Class], at: Int) -> Bool {
+fn rests_on_conflict(failover: Failover, classes: [Class], at: Int) -> Bool {
   for earlier in 0..at {
-    if not rows_of(stranded[at]).any(row => stranded[earlier].writes.has(row)) { continue }
+    if not rows_of(failover.stranded[at]).any(row => failover.stranded[earlier].writes.has(row)) {
+      continue
+    }
+
     if classes[earlier] is :conflicting | :dropped
-        or rests_on_conflict(stranded, classes, earlier) {
+        or rests_on_conflict(failover, classes, earlier) {
       return true
     }
   }
@@ -90,71 +95,58 @@ fn rests_on_conflict(stranded: [Entry], classes: [Class], at: Int) -> Bool {
   false
 }
 
-fn retry_of(stranded: [Entry], later: [Entry], choices: [Choice], at: Int) -> Size? {
-  entry = stranded[at]
-  if choices[at] is :redone(retry) {
-    others = later[..retry] + later[retry + 1..]
+fn retry_of(failover: Failover, at: Int) -> Size? {
+  entry = failover.stranded[at]
+  if failover.choices[at] is :redone(retry) {
+    others = failover.later[..retry] + failover.later[retry + 1..]
     return if others.any(other => same_request(entry, other)) { none } else { retry }
   }
 
-  if stranded[..at].any(other => same_request(entry, other)) { return none }
-  later.find_where(other => same_request(entry, other))
+  if failover.stranded[..at].any(other => same_request(entry, other)) { return none }
+  failover.later.find_where(other => same_request(entry, other))
 }
 
-fn expected_class(
-  stranded: [Entry],
-  later: [Entry],
-  choices: [Choice],
-  ignored: [Prefix],
-  classes: [Class],
-) -> Class {
+fn expected_class(failover: Failover, classes: [Class]) -> Class {
   at = classes.size
-  entry = stranded[at]
-  is_reused = stranded[..at].any(other => same_request(entry, other))
-  if retry_of(stranded, later, choices, at) is not none { return :repeated }
-  if choices[at] is :redone(_) { return :conflicting }
-  if choices[at] is :drop { return :dropped }
-  if is_reused or rests_on_conflict(stranded, classes, at) { return :conflicting }
+  entry = failover.stranded[at]
+  is_reused = failover.stranded[..at].any(other => same_request(entry, other))
+  if retry_of(failover, at) is not none { return :repeated }
+  if failover.choices[at] is :redone(_) { return :conflicting }
+  if failover.choices[at] is :drop { return :dropped }
+  if is_reused or rests_on_conflict(failover, classes, at) { return :conflicting }
 
-  is_blocked =
-    heeded_rows(entry, ignored).any(row => row_blocks(stranded, later, choices, classes, row))
+  is_blocked = heeded_rows(entry, failover.ignored).any(row => row_blocks(failover, classes, row))
   if is_blocked { :conflicting } else { :recoverable }
 }
 
-fn row_blocks(
-  stranded: [Entry],
-  later: [Entry],
-  choices: [Choice],
-  classes: [Class],
-  row: Str,
-) -> Bool {
+fn row_blocks(failover: Failover, classes: [Class], row: Str) -> Bool {
   at = classes.size
-  is_written = stranded[at].writes.has(row)
-  seen = if choices[at] is :approve(count) { count } else { 0 }
+  is_written = failover.stranded[at].writes.has(row)
+  seen = if failover.choices[at] is :approve(count) { count } else { 0 }
 
   // The work up to the retry `restored` doesn't count, and nor does what an approved writer saw.
   var restored = -1, different = -1, overwritten = 0
-  for earlier, writer in stranded[..at] {
+  for earlier, writer in failover.stranded[..at] {
     if not writer.writes.has(row) { continue }
-    if retry_of(stranded, later, choices, earlier) is some(retry) {
-      is_same = later[retry].writes.get(row) == writer.writes.get(row)
+    if retry_of(failover, earlier) is some(retry) {
+      is_same = failover.later[retry].writes.get(row) == writer.writes.get(row)
       restored = if is_same { retry } else { -1 }
       different = if is_same { -1 } else { retry }
       overwritten = 0
-    } else if choices[earlier] is :approve(count) {
+    } else if failover.choices[earlier] is :approve(count) {
       overwritten = max(overwritten, count)
     }
   }
 
-  for index, other in later {
+  for index, other in failover.later {
     if index > restored and index >= max(seen, overwritten) {
       if index == different or other.writes.has(row) { return true }
       if is_written and other.reads.has(row) { return true }
     }
 
     if index < restored or not is_written or not other.writes.has(row) { continue }
-    for original in at + 1..stranded.size {
-      if retry_of(stranded, later, choices, original) == index { return true }
+    for original in at + 1..failover.stranded.size {
+      if retry_of(failover, original) == index { return true }
     }
   }
 
@@ -162,13 +154,11 @@ fn row_blocks(
 }
 
 test "the verdicts match a slow model" (seed: u64) {
-  for_many_failovers(seed, (stranded, later, choices, ignored) => {
+  for_many_failovers(seed, failover => {
     var expected = List<Class>()
-    for _ in stranded {
-      expected.push(expected_class(stranded, later, choices, ignored, expected))
-    }
+    for _ in failover.stranded { expected.push(expected_class(failover, expected)) }
 
-    expect classify(stranded, later, choices, ignored).map(verdict => class_of(verdict)) == expected
+    expect classify(failover).map(verdict => class_of(verdict)) == expected
   })
 }
 
@@ -183,15 +173,15 @@ fn Database.apply(edit self, entry: Entry) {
 test "a replayed transaction finds its request not yet done, and its rows as they were unless approved" (
   seed: u64,
 ) {
-  for_many_failovers(seed, (stranded, later, choices, ignored) => {
+  for_many_failovers(seed, failover => {
     var old_leader = Database {}, new_leader = Database {}
-    for entry in later { new_leader.apply(entry) }
+    for entry in failover.later { new_leader.apply(entry) }
 
-    for at, verdict in classify(stranded, later, choices, ignored) {
-      entry = stranded[at]
+    for at, verdict in classify(failover) {
+      entry = failover.stranded[at]
       if verdict is :recoverable {
-        expect choices[at] is :approve(_)
-          or heeded_rows(entry, ignored)
+        expect failover.choices[at] is :approve(_)
+          or heeded_rows(entry, failover.ignored)
             .all(row => new_leader.values.get(row) == old_leader.values.get(row))
         if entry.request is some(request) { expect not new_leader.requests.has(request) }
         new_leader.apply(entry)

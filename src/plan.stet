@@ -2,6 +2,7 @@
 import json { Json, RawJson }
 import ./classify { Conflict, Verdict, classify }
 import ./decisions { Action, Decisions, all_fit, choices_for }
+import ./failover { Failover }
 import ./fork { Fork, Search, is_numbered }
 import ./ignored_rows { Prefix, is_ignored }
 import ./log { Entry, Position, Row }
@@ -153,18 +154,18 @@ fn items_for(fork: Fork, decisions: Decisions, ignored: [Prefix]) -> List<Item> 
   proved require is_numbered(fork)
   claim succeeds == all_fit(decisions, fork)
   claim if succeeds {
-    choices_for(decisions, fork) returns chosen
-      and plan_rules.shows_all(
-        result,
-        fork,
-        decisions,
+    choices_for(decisions, fork) returns choices
+      and plan_rules.shows_all(result, fork, decisions, ignored, classify(Failover {
+        stranded: fork.stranded,
+        later: fork.later,
+        choices,
         ignored,
-        classify(fork.stranded, fork.later, chosen, ignored),
-      )
+      }))
   }
 
   var items = List<Item>()
-  verdicts = classify(fork.stranded, fork.later, choices_for(decisions, fork), ignored)
+  choices = choices_for(decisions, fork)
+  verdicts = classify(Failover { stranded: fork.stranded, later: fork.later, choices, ignored })
   extra_rows = find_extra_rows(fork, ignored, verdicts)
   for at, verdict in verdicts {
     retry = retry_for(fork, ignored, verdicts, extra_rows, at)
@@ -246,14 +247,13 @@ pub fn make_plan(
   // Each item is the old leader's own transaction, with the verdict that `classify` gives it.
   claim if succeeds and (old search).into_fork() returns some(fork) {
     result.stranded is some(items)
-      and choices_for(decisions, fork) returns chosen
-      and plan_rules.shows_all(
-        items,
-        fork,
-        decisions,
+      and choices_for(decisions, fork) returns choices
+      and plan_rules.shows_all(items, fork, decisions, ignored, classify(Failover {
+        stranded: fork.stranded,
+        later: fork.later,
+        choices,
         ignored,
-        classify(fork.stranded, fork.later, chosen, ignored),
-      )
+      }))
   }
 
   var plan = Plan {

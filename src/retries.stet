@@ -1,6 +1,7 @@
 // Finds each stranded transaction's retry. That depends on no verdict, so it's done for all of them
 // before any is judged.
-import ./decisions { Choice, are_in_range }
+import ./decisions { Choice }
+import ./failover { Failover }
 import ./later_work { LaterWork, lists_requests }
 import ./log { Entry, Row }
 import ./rules
@@ -9,23 +10,17 @@ import ./rules
 // work.
 pub type Match = retried(retry: Size) | reused(earlier: Size) | done_twice(other: Size) | unmatched
 
-pub spec fn is_match(
-  stranded: [Entry],
-  later: [Entry],
-  choices: [Choice],
-  at: Int,
-  found: Match,
-) -> Bool {
-  entry = stranded.get(at) else return false
+pub spec fn is_match(failover: Failover, at: Int, found: Match) -> Bool {
+  entry = failover.stranded.get(at) else return false
   match found {
-    :retried(retry) => rules.is_retry(stranded, later, choices, at, retry)
-    :done_twice(other) => rules.is_first_duplicate(stranded, later, choices, at, other)
-    :reused(earlier) => rules.is_reused(stranded, choices, at)
+    :retried(retry) => rules.is_retry(failover, at, retry)
+    :done_twice(other) => rules.is_first_duplicate(failover, at, other)
+    :reused(earlier) => rules.is_reused(failover, at)
       and earlier < at
-      and rules.same_request(entry, stranded[earlier])
-    :unmatched => choices.get(at) is not some(:redone(_))
-      and not rules.is_reused(stranded, choices, at)
-      and every other in later { not rules.same_request(entry, other) }
+      and rules.same_request(entry, failover.stranded[earlier])
+    :unmatched => failover.choices.get(at) is not some(:redone(_))
+      and not rules.is_reused(failover, at)
+      and every other in failover.later { not rules.same_request(entry, other) }
   }
 }
 
@@ -46,16 +41,16 @@ fn match_of(entry: Entry, choice: Choice, requests: Map<Text, Size>, later: Late
   if later.retry_of(request) is some(retry) { :retried(retry) } else { :unmatched }
 }
 
-pub fn match_all(stranded: [Entry], later: LaterWork, choices: [Choice]) -> List<Match> {
-  proved require are_in_range(choices, stranded, later.entries)
-  claim result.size == stranded.size
-  claim every at, found in result { is_match(stranded, later.entries, choices, at, found) }
+pub fn match_all(failover: Failover, later: LaterWork) -> List<Match> {
+  proved require failover.has_valid_choices() and identical(later.entries, failover.later)
+  claim result.size == failover.stranded.size
+  claim every at, found in result { is_match(failover, at, found) }
 
   var matches = List<Match>(), requests = Map<Text, Size>()
-  for at, entry in stranded {
-    invariant lists_requests(requests, stranded[..at])
+  for at, entry in failover.stranded {
+    invariant lists_requests(requests, failover.stranded[..at])
 
-    matches.push(match_of(entry, choices[at], requests, later))
+    matches.push(match_of(entry, failover.choices[at], requests, later))
     if entry.request is some(request) { requests[request] = at }
   }
 
@@ -91,15 +86,15 @@ pub spec fn is_last_retry(
 }
 
 pub spec fn lists_retries_at_risk(
-  stranded: [Entry],
-  later: [Entry],
+  failover: Failover,
   matches: [Match],
   at: Int,
   index: Map<Row, Size>,
 ) -> Bool {
-  entry = stranded.get(at) else return false
-  matches.get(at) is not some(:unmatched)
-    or every row, _ in entry.writes { is_last_retry(later, matches, at + 1, row, index.get(row)) }
+  entry = failover.stranded.get(at) else return false
+  matches.get(at) is not some(:unmatched) or every row, _ in entry.writes {
+    is_last_retry(failover.later, matches, at + 1, row, index.get(row))
+  }
 }
 
 fn note_if_later(edit index: Map<Row, Size>, entry: Entry, at: Size) {
@@ -131,35 +126,33 @@ fn only_rows_written(index: Map<Row, Size>, entry: Entry) -> Map<Row, Size> {
 
 // Returns a map for each stranded transaction. If that one could be replayed, it leads from each
 // row that it writes to the last retry of a later transaction that wrote the row too.
-pub fn find_retries_at_risk(
-  stranded: [Entry],
-  later: [Entry],
-  matches: [Match],
-) -> List<Map<Row, Size>> {
-  require matches.size == stranded.size
-  claim result.size == stranded.size
-  claim every at, index in result { lists_retries_at_risk(stranded, later, matches, at, index) }
+pub fn find_retries_at_risk(failover: Failover, matches: [Match]) -> List<Map<Row, Size>> {
+  require matches.size == failover.stranded.size
+  claim result.size == failover.stranded.size
+  claim every at, index in result { lists_retries_at_risk(failover, matches, at, index) }
 
-  var at_risk = List.filled(stranded.size, Map<Row, Size>())
-  var last_retries = Map<Row, Size>(), is_noted = List.filled(later.size, false)
+  var at_risk = List.filled(failover.stranded.size, Map<Row, Size>())
+  var last_retries = Map<Row, Size>(), is_noted = List.filled(failover.later.size, false)
   for at, found in reverse matches {
     invariant every row: Row {
-      is_last_retry(later, matches, at, row, last_retries.get(row))
+      is_last_retry(failover.later, matches, at, row, last_retries.get(row))
     }
 
     invariant every retry, was_noted in is_noted {
       if was_noted { is_retry_from(matches, at, retry) }
     }
 
-    invariant at_risk.size == stranded.size and every done in at..stranded.size {
-      lists_retries_at_risk(stranded, later, matches, done, at_risk[done])
+    invariant at_risk.size == failover.stranded.size and every done in at..failover.stranded.size {
+      lists_retries_at_risk(failover, matches, done, at_risk[done])
     }
 
-    if found is :unmatched { at_risk[at] = only_rows_written(last_retries, stranded[at]) }
+    if found is :unmatched {
+      at_risk[at] = only_rows_written(last_retries, failover.stranded[at])
+    }
 
     // Many transactions may share one large retry, so its rows are only visited once.
     if found is :retried(retry) and not is_noted[retry] {
-      note_if_later(edit last_retries, later[retry], retry)
+      note_if_later(edit last_retries, failover.later[retry], retry)
       is_noted[retry] = true
     }
   }
