@@ -18,15 +18,14 @@ pub type Conflict =
 
 // `retry` is an index into the new leader's later work.
 pub type Verdict =
-  | repeated(retry: Size, depends_on_conflict: Bool)
+  | repeated(retry: Size, is_held_back: Bool)
   | recoverable
   | conflicting(List<Conflict>)
   | dropped
 
-// Whether all that's built on this transaction has to be held back.
-fn Verdict.spreads_conflict(self) -> Bool {
-  self is :conflicting(_) | :dropped | :repeated(_, true)
-}
+// A transaction is held back if it conflicts, is dropped, or depends on one that's held back.
+// Nothing that's built on it can be replayed.
+fn Verdict.is_held_back(self) -> Bool { self is :conflicting(_) | :dropped | :repeated(_, true) }
 
 // The stranded transactions that have been judged so far, which are the first of the failover's.
 type Review {
@@ -67,7 +66,7 @@ fn Review.excused(self) -> Size {
 
 // Returns what stops the next stranded transaction from reading this row, or from writing it.
 fn Review.conflict_on(self, row: Str, is_written: Bool) -> Conflict? {
-  claim if @is_held_back(row) { result is not none }
+  claim if @has_held_back_writer(row) { result is not none }
   claim if @failover.stranded.get(@verdicts.size) is some(entry)
       and @matches[@verdicts.size] is :unmatched
       and rules.touches(entry, row)
@@ -87,7 +86,7 @@ fn Review.conflict_on(self, row: Str, is_written: Bool) -> Conflict? {
   }
 
   // Rebuilding a row doesn't mend what was built on a transaction that won't be replayed.
-  if is_ignored(@failover.ignored, row) and not @is_held_back(row) { return none }
+  if is_ignored(@failover.ignored, row) and not @has_held_back_writer(row) { return none }
 
   source = @last_writers.get(row) else return @clash(row, is_written, restored_by: none)
   writer = @failover.stranded[source]
@@ -180,16 +179,17 @@ fn Review.conflicts(self, entry: Entry) -> List<Conflict> {
   conflicts
 }
 
-fn Review.is_held_back(self, row: Str) -> Bool {
+fn Review.has_held_back_writer(self, row: Str) -> Bool {
   claim result == any at, verdict in @verdicts {
     rules.is_held_back(verdict) and @failover.stranded[at].writes.has(row)
   }
 
-  @last_writers.get(row) is some(source) and @verdicts[source].spreads_conflict()
+  @last_writers.get(row) is some(source) and @verdicts[source].is_held_back()
 }
 
-fn Review.depends_on_conflict(self, entry: Entry) -> Bool {
-  entry.reads.any(row => @is_held_back(row)) or entry.writes.any((row, _) => @is_held_back(row))
+fn Review.depends_on_held_back(self, entry: Entry) -> Bool {
+  entry.reads.any(row => @has_held_back_writer(row))
+    or entry.writes.any((row, _) => @has_held_back_writer(row))
 }
 
 fn Review.judge(self, entry: Entry) -> Verdict {
@@ -198,7 +198,7 @@ fn Review.judge(self, entry: Entry) -> Verdict {
   claim rules.all_hold(@failover, @verdicts, result)
 
   match @matches[@verdicts.size] {
-    :retried(retry) => :repeated(retry, @depends_on_conflict(entry))
+    :retried(retry) => :repeated(retry, @depends_on_held_back(entry))
     _ if @failover.choices[@verdicts.size] is :drop => :dropped
     :reused(earlier) => :conflicting([:request_reused(@failover.stranded[earlier].position)])
     :done_twice(other) => :conflicting([:done_twice(@later.entries[other].position)])

@@ -80,14 +80,14 @@ table class_of(verdict: Verdict) -> Class {
   :dropped        => :dropped
 }
 
-fn rests_on_conflict(failover: Failover, classes: [Class], at: Int) -> Bool {
+fn depends_on_held_back(failover: Failover, classes: [Class], at: Int) -> Bool {
   for earlier in 0..at {
     if not rows_of(failover.stranded[at]).any(row => failover.stranded[earlier].writes.has(row)) {
       continue
     }
 
     if classes[earlier] is :conflicting | :dropped
-        or rests_on_conflict(failover, classes, earlier) {
+        or depends_on_held_back(failover, classes, earlier) {
       return true
     }
   }
@@ -113,7 +113,7 @@ fn expected_class(failover: Failover, classes: [Class]) -> Class {
   if retry_of(failover, at) is not none { return :repeated }
   if failover.choices[at] is :redone(_) { return :conflicting }
   if failover.choices[at] is :drop { return :dropped }
-  if is_reused or rests_on_conflict(failover, classes, at) { return :conflicting }
+  if is_reused or depends_on_held_back(failover, classes, at) { return :conflicting }
 
   is_blocked = heeded_rows(entry, failover.ignored).any(row => row_blocks(failover, classes, row))
   if is_blocked { :conflicting } else { :recoverable }

@@ -52,7 +52,7 @@ pub data Item is Json {
 pub data Retry is Json {
   new_position: Position,
   differing_rows: List<Row>,
-  depends_on_conflict: Bool,
+  depends_on_conflict: Bool,  // whether the original is held back, even if that's by a drop
 }
 
 pub data Reason is Json {
@@ -109,7 +109,7 @@ fn retry_for(
   proved require lists_extra_rows(extra_rows, fork, ignored, verdicts)
   claim plan_rules.shows_retry(result, fork, ignored, verdicts, at)
 
-  :repeated(index, depends_on_conflict) = verdicts[at] else return none
+  :repeated(index, is_held_back) = verdicts[at] else return none
   entry = fork.stranded[at]
   retry = fork.later[index]
   var differing_rows = if extra_rows.get(index) is some(extra) {
@@ -119,7 +119,7 @@ fn retry_for(
   }
 
   differing_rows.retain(row => not is_ignored(ignored, row))
-  Retry { new_position: retry.position, differing_rows, depends_on_conflict }
+  Retry { new_position: retry.position, differing_rows, depends_on_conflict: is_held_back }
 }
 
 fn raw_writes(entry: Entry) -> Map<Row, RawJson> {

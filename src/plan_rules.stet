@@ -74,12 +74,12 @@ pub spec fn shows_retry(
   verdicts: [Verdict],
   at: Int,
 ) -> Bool {
-  some(:repeated(index, depends_on_conflict)) = verdicts.get(at) else return shown is none
+  some(:repeated(index, is_held_back)) = verdicts.get(at) else return shown is none
   original = fork.stranded.get(at) else return false
   redo = fork.later.get(index) else return false
   shown is some(retry)
     and retry.new_position == redo.position
-    and retry.depends_on_conflict == depends_on_conflict
+    and retry.depends_on_conflict == is_held_back
     and every row: Row {
       retry.differing_rows.has(row)
         == (original.wrote(row) != redo.wrote(row)

@@ -8,7 +8,7 @@ import ./ignored_rows { Prefix }
 import ./log { Entry, Row }
 
 pub spec fn all_hold(failover: Failover, before: [Verdict], verdict: Verdict) -> Bool {
-  spreads_conflicts(failover, before, verdict)
+  holds_back_dependents(failover, before, verdict)
     and recognizes_retries(failover, before, verdict)
     and obeys_drop(failover, before, verdict)
     and spares_later_work(failover, before, verdict)
@@ -34,13 +34,13 @@ pub spec fn is_held_back(verdict: Verdict) -> Bool {
 }
 
 // What depends on a transaction that's held back is held back too, and no other repeated one is.
-pub spec fn spreads_conflicts(failover: Failover, before: [Verdict], verdict: Verdict) -> Bool {
+pub spec fn holds_back_dependents(failover: Failover, before: [Verdict], verdict: Verdict) -> Bool {
   entry = failover.stranded.get(before.size) else return false
-  rests_on_conflict = any earlier, its_verdict in before {
+  depends_on_held_back = any earlier, its_verdict in before {
     is_held_back(its_verdict) and depends_on(entry, failover.stranded[earlier])
   }
 
-  if rests_on_conflict { is_held_back(verdict) } else { verdict is not :repeated(_, true) }
+  if depends_on_held_back { is_held_back(verdict) } else { verdict is not :repeated(_, true) }
 }
 
 // Whether an earlier stranded transaction has the same request. That's ignored if this one is
@@ -309,7 +309,7 @@ pub proof fn no_chain_recovers(failover: Failover, chain: [Size]) {
 
 proof fn chain_is_held_back(failover: Failover, verdicts: [Verdict], chain: [Size], last: Int) {
   require is_chain(failover, chain), 0 <= last < chain.size, verdicts.size == failover.stranded.size
-  require every at, verdict in verdicts { spreads_conflicts(failover, verdicts[..at], verdict) }
+  require every at, verdict in verdicts { holds_back_dependents(failover, verdicts[..at], verdict) }
   require is_held_back(verdicts[chain[0]])
   claim every link in 0..=last { is_held_back(verdicts[chain[link]]) }
 
