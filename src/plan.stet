@@ -6,7 +6,7 @@ import ./failover { Failover }
 import ./fork { Fork, Search, is_numbered }
 import ./ignored_rows { Prefix, is_ignored }
 import ./log { Entry, Position, Row }
-import ./plan_rules
+import ./plan_rules { failover_of }
 import ./shared_retries { ExtraRows, find_extra_rows, lists_extra_rows }
 
 // Without a shared entry, `stranded` is null and not empty, so that nobody reads "nothing was
@@ -99,26 +99,20 @@ table word_for(action: Action) -> Decided {
   :approve(_) => :approve
 }
 
-fn retry_for(
-  fork: Fork,
-  ignored: [Prefix],
-  verdicts: [Verdict],
-  extra_rows: ExtraRows,
-  at: Size,
-) -> Retry? {
-  proved require lists_extra_rows(extra_rows, fork, ignored, verdicts)
-  claim plan_rules.shows_retry(result, fork, ignored, verdicts, at)
+fn retry_for(failover: Failover, verdicts: [Verdict], extra_rows: ExtraRows, at: Size) -> Retry? {
+  proved require lists_extra_rows(extra_rows, failover, verdicts)
+  claim plan_rules.shows_retry(result, failover, verdicts, at)
 
   :repeated(index, is_held_back) = verdicts[at] else return none
-  entry = fork.stranded[at]
-  retry = fork.later[index]
+  entry = failover.stranded[at]
+  retry = failover.later[index]
   var differing_rows = if extra_rows.get(index) is some(extra) {
     entry.writes.keys().filter(row => retry.wrote(row) != entry.wrote(row)) + extra
   } else {
     entry.differing_rows(retry)
   }
 
-  differing_rows.retain(row => not is_ignored(ignored, row))
+  differing_rows.retain(row => not is_ignored(failover.ignored, row))
   Retry { new_position: retry.position, differing_rows, depends_on_conflict: is_held_back }
 }
 
@@ -155,21 +149,22 @@ fn items_for(fork: Fork, decisions: Decisions, ignored: [Prefix]) -> List<Item> 
   claim succeeds == all_fit(decisions, fork)
   claim if succeeds {
     choices_for(decisions, fork) returns choices
-      and plan_rules.shows_all(result, fork, decisions, ignored, classify(Failover {
-        stranded: fork.stranded,
-        later: fork.later,
-        choices,
-        ignored,
-      }))
+      and plan_rules.shows_all(
+        result,
+        failover_of(fork, choices, ignored),
+        decisions,
+        classify(failover_of(fork, choices, ignored)),
+      )
   }
 
   var items = List<Item>()
   choices = choices_for(decisions, fork)
-  verdicts = classify(Failover { stranded: fork.stranded, later: fork.later, choices, ignored })
-  extra_rows = find_extra_rows(fork, ignored, verdicts)
+  failover = Failover { stranded: fork.stranded, later: fork.later, choices, ignored }
+  verdicts = classify(failover)
+  extra_rows = find_extra_rows(failover, verdicts)
   for at, verdict in verdicts {
-    retry = retry_for(fork, ignored, verdicts, extra_rows, at)
-    items.push(item_for(fork.stranded[at], verdict, retry, decisions))
+    retry = retry_for(failover, verdicts, extra_rows, at)
+    items.push(item_for(failover.stranded[at], verdict, retry, decisions))
   }
 
   items
@@ -248,12 +243,12 @@ pub fn make_plan(
   claim if succeeds and (old search).into_fork() returns some(fork) {
     result.stranded is some(items)
       and choices_for(decisions, fork) returns choices
-      and plan_rules.shows_all(items, fork, decisions, ignored, classify(Failover {
-        stranded: fork.stranded,
-        later: fork.later,
-        choices,
-        ignored,
-      }))
+      and plan_rules.shows_all(
+        items,
+        failover_of(fork, choices, ignored),
+        decisions,
+        classify(failover_of(fork, choices, ignored)),
+      )
   }
 
   var plan = Plan {

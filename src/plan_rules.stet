@@ -2,7 +2,8 @@
 // judges.
 import json { RawJson }
 import ./classify { Conflict, Verdict }
-import ./decisions { Decisions }
+import ./decisions { Choice, Decisions }
+import ./failover { Failover }
 import ./fork { Fork }
 import ./ignored_rows { Prefix }
 import ./log { Entry, Row }
@@ -15,18 +16,22 @@ pub spec fn lists_each_once(listed: [Prefix], given: [Prefix]) -> Bool {
     and every at in 1..listed.size { listed[at - 1] < listed[at] }
 }
 
+// The verdicts are judged on all of each server's work since the shared entry.
+pub spec fn failover_of(fork: Fork, choices: [Choice], ignored: [Prefix]) -> Failover {
+  Failover { stranded: fork.stranded, later: fork.later, choices, ignored }
+}
+
 pub spec fn shows_all(
   items: [Item],
-  fork: Fork,
+  failover: Failover,
   decisions: Decisions,
-  ignored: [Prefix],
   verdicts: [Verdict],
 ) -> Bool {
-  items.size == fork.stranded.size and items.size == verdicts.size and every at, item in items {
-    shows_entry(item, fork.stranded[at])
+  items.size == failover.stranded.size and items.size == verdicts.size and every at, item in items {
+    shows_entry(item, failover.stranded[at])
       and shows_decision(item, decisions)
       and shows_verdict(item, verdicts[at])
-      and shows_retry(item.retry, fork, ignored, verdicts, at)
+      and shows_retry(item.retry, failover, verdicts, at)
   }
 }
 
@@ -67,34 +72,33 @@ pub spec fn shows_verdict(item: Item, verdict: Verdict) -> Bool {
 }
 
 // A row differs if the two didn't leave it alike, unless it's ignored or only another original's.
-pub spec fn shows_retry(
-  shown: Retry?,
-  fork: Fork,
-  ignored: [Prefix],
-  verdicts: [Verdict],
-  at: Int,
-) -> Bool {
+pub spec fn shows_retry(shown: Retry?, failover: Failover, verdicts: [Verdict], at: Int) -> Bool {
   some(:repeated(index, is_held_back)) = verdicts.get(at) else return shown is none
-  original = fork.stranded.get(at) else return false
-  redo = fork.later.get(index) else return false
+  original = failover.stranded.get(at) else return false
+  redo = failover.later.get(index) else return false
   shown is some(retry)
     and retry.new_position == redo.position
     and retry.depends_on_conflict == is_held_back
     and every row: Row {
       retry.differing_rows.has(row)
         == (original.wrote(row) != redo.wrote(row)
-          and not rules.is_ignored(ignored, row)
-          and (original.writes.has(row) or not an_original_wrote(fork, verdicts, index, row)))
+          and not rules.is_ignored(failover.ignored, row)
+          and (original.writes.has(row) or not an_original_wrote(failover, verdicts, index, row)))
     }
 }
 
-// Whether a repeated transaction whose retry is fork.later[retry] wrote this row.
-pub spec fn an_original_wrote(fork: Fork, verdicts: [Verdict], retry: Int, row: Row) -> Bool {
+// Whether a repeated transaction whose retry is failover.later[retry] wrote this row.
+pub spec fn an_original_wrote(
+  failover: Failover,
+  verdicts: [Verdict],
+  retry: Int,
+  row: Row,
+) -> Bool {
   any at, verdict in verdicts {
     verdict is :repeated(index, _)
       and index == retry
-      and at < fork.stranded.size
-      and fork.stranded[at].writes.has(row)
+      and at < failover.stranded.size
+      and failover.stranded[at].writes.has(row)
   }
 }
 

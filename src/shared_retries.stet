@@ -1,7 +1,7 @@
 // Finds the rows that a retry wrote for none of the transactions that share it.
 import ./classify { Verdict }
-import ./fork { Fork }
-import ./ignored_rows { Prefix, is_ignored }
+import ./failover { Failover }
+import ./ignored_rows { is_ignored }
 import ./log { Entry, Row }
 import ./plan_rules
 import ./rules
@@ -44,29 +44,22 @@ pub type ExtraRows = Map<Size, List<Row>>
 
 pub spec fn lists_extra_rows(
   extra_rows: ExtraRows,
-  fork: Fork,
-  ignored: [Prefix],
+  failover: Failover,
   verdicts: [Verdict],
 ) -> Bool {
   (every at, verdict in verdicts {
     if verdict is :repeated(retry, _) and not extra_rows.has(retry) {
       is_only_original(verdicts, at, retry)
     }
-  }) and every retry, rows in extra_rows { are_extra_rows(rows, fork, ignored, verdicts, retry) }
+  }) and every retry, rows in extra_rows { are_extra_rows(rows, failover, verdicts, retry) }
 }
 
-spec fn are_extra_rows(
-  rows: [Row],
-  fork: Fork,
-  ignored: [Prefix],
-  verdicts: [Verdict],
-  retry: Size,
-) -> Bool {
-  retry < fork.later.size and every row: Row {
+spec fn are_extra_rows(rows: [Row], failover: Failover, verdicts: [Verdict], retry: Size) -> Bool {
+  retry < failover.later.size and every row: Row {
     rows.has(row)
-      == (fork.later[retry].writes.has(row)
-        and not plan_rules.an_original_wrote(fork, verdicts, retry, row)
-        and not rules.is_ignored(ignored, row))
+      == (failover.later[retry].writes.has(row)
+        and not plan_rules.an_original_wrote(failover, verdicts, retry, row)
+        and not rules.is_ignored(failover.ignored, row))
   }
 }
 
@@ -87,31 +80,31 @@ fn note_original(edit accounted_for: Set<(Size, Row)>, original: Entry, retry: S
   }
 }
 
-pub fn find_extra_rows(fork: Fork, ignored: [Prefix], verdicts: [Verdict]) -> ExtraRows {
-  claim lists_extra_rows(result, fork, ignored, verdicts)
+pub fn find_extra_rows(failover: Failover, verdicts: [Verdict]) -> ExtraRows {
+  claim lists_extra_rows(result, failover, verdicts)
 
-  shared = find_shared_retries(verdicts, fork.later.size)
+  shared = find_shared_retries(verdicts, failover.later.size)
   var accounted_for = Set<(Size, Row)>()
   for at, verdict in verdicts {
     invariant every retry in shared {
       every row: Row {
         accounted_for.has((retry, row))
-          == plan_rules.an_original_wrote(fork, verdicts[..at], retry, row)
+          == plan_rules.an_original_wrote(failover, verdicts[..at], retry, row)
       }
     }
 
     if verdict is :repeated(retry, _) and shared.has(retry) {
-      note_original(edit accounted_for, fork.stranded[at], retry)
+      note_original(edit accounted_for, failover.stranded[at], retry)
     }
   }
 
   var extra_rows: ExtraRows = Map()
   for retry in shared {
     invariant every done in shared { _rest.has(done) or extra_rows.has(done) }
-    invariant every done, rows in extra_rows { are_extra_rows(rows, fork, ignored, verdicts, done) }
+    invariant every done, rows in extra_rows { are_extra_rows(rows, failover, verdicts, done) }
 
-    extra_rows[retry] = fork.later[retry].writes.keys()
-      .filter(row => not accounted_for.has((retry, row)) and not is_ignored(ignored, row))
+    extra_rows[retry] = failover.later[retry].writes.keys()
+      .filter(row => not accounted_for.has((retry, row)) and not is_ignored(failover.ignored, row))
   }
 
   extra_rows
