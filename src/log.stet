@@ -47,15 +47,8 @@ pub fn Entry.is_like(self, other: Entry) -> Bool {
     and @parent == other.parent
     and @request == other.request
     and @reads == other.reads
-    and @differing_rows(other).is_empty()
-}
-
-// Returns the rows that only one of the two wrote, or that they left with different contents.
-pub fn Entry.differing_rows(self, other: Entry) -> List<Row> {
-  claim every row: Row { result.has(row) == (@wrote(row) != other.wrote(row)) }
-
-  @writes.keys().filter(row => other.wrote(row) != @wrote(row))
-    + other.writes.keys().filter(row => not @writes.has(row))
+    and @writes.all((row, value) => other.wrote(row) == value.normalized)
+    and other.writes.all((row, _) => @writes.has(row))
 }
 
 // Whether only its position and hashes tell this entry from any other heartbeat.

@@ -2,12 +2,12 @@
 import json { Json, RawJson }
 import ./classify { Conflict, Verdict, classify }
 import ./decisions { Action, Decisions, all_fit, choices_for }
+import ./differing_rows { ExtraRows, differing_rows, find_extra_rows, lists_extra_rows }
 import ./failover { Failover }
 import ./fork { Fork, Search, is_numbered }
-import ./ignored_rows { Prefix, is_ignored }
+import ./ignored_rows { Prefix }
 import ./log { Entry, Position, Row }
 import ./plan_rules { failover_of }
-import ./shared_retries { ExtraRows, find_extra_rows, lists_extra_rows }
 
 // Without a shared entry, `stranded` is null and not empty, so that nobody reads "nothing was
 // lost".
@@ -104,16 +104,11 @@ fn retry_for(failover: Failover, verdicts: [Verdict], extra_rows: ExtraRows, at:
   claim plan_rules.shows_retry(result, failover, verdicts, at)
 
   :repeated(index, is_held_back) = verdicts[at] else return none
-  entry = failover.stranded[at]
-  retry = failover.later[index]
-  var differing_rows = if extra_rows.get(index) is some(extra) {
-    entry.writes.keys().filter(row => retry.wrote(row) != entry.wrote(row)) + extra
-  } else {
-    entry.differing_rows(retry)
+  Retry {
+    new_position: failover.later[index].position,
+    differing_rows: differing_rows(failover, extra_rows, failover.stranded[at], index),
+    depends_on_conflict: is_held_back,
   }
-
-  differing_rows.retain(row => not is_ignored(failover.ignored, row))
-  Retry { new_position: retry.position, differing_rows, depends_on_conflict: is_held_back }
 }
 
 fn raw_writes(entry: Entry) -> Map<Row, RawJson> {

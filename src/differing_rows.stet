@@ -1,10 +1,32 @@
-// Finds the rows that a retry wrote for none of the transactions that share it.
+// Finds the rows that a repeated transaction and its retry didn't leave alike.
 import ./classify { Verdict }
 import ./failover { Failover }
 import ./ignored_rows { is_ignored }
 import ./log { Entry, Row }
 import ./plan_rules
 import ./rules
+
+// Returns the rows that an entry wrote and `is_wanted` accepts, apart from the ignored ones.
+fn heeded_writes(failover: Failover, entry: Entry, is_wanted: fn(Row) -> Bool) -> List<Row> {
+  entry.writes.keys().filter(row => is_wanted(row) and not is_ignored(failover.ignored, row))
+}
+
+// Returns the rows that the original wrote and later[retry] didn't write alike, and then those that
+// the retry wrote for none of its originals.
+pub fn differing_rows(
+  failover: Failover,
+  extra_rows: ExtraRows,
+  original: Entry,
+  retry: Size,
+) -> List<Row> {
+  redo = failover.later[retry]
+  own = heeded_writes(failover, original, row => redo.wrote(row) != original.wrote(row))
+  extra =
+    extra_rows.get(retry) else heeded_writes(failover, redo, row => not original.writes.has(row))
+  own + extra
+}
+
+// ## Retries that several transactions share
 
 spec fn is_only_original(verdicts: [Verdict], at: Int, retry: Size) -> Bool {
   every other, verdict in verdicts {
@@ -39,7 +61,8 @@ fn find_shared_retries(verdicts: [Verdict], later_size: Size) -> Set<Size> {
 }
 
 // Leads from each shared retry to the rows that it wrote and none of its originals did, apart from
-// ignored ones. Many transactions may share one large retry, so these are only looked for once.
+// ignored ones. Many transactions may share one large retry, so it's only gone through once. A
+// retry with one original is gone through once anyway, so it's quicker to leave that one out.
 pub type ExtraRows = Map<Size, List<Row>>
 
 pub spec fn lists_extra_rows(
@@ -103,8 +126,8 @@ pub fn find_extra_rows(failover: Failover, verdicts: [Verdict]) -> ExtraRows {
     invariant every done in shared { _rest.has(done) or extra_rows.has(done) }
     invariant every done, rows in extra_rows { are_extra_rows(rows, failover, verdicts, done) }
 
-    extra_rows[retry] = failover.later[retry].writes.keys()
-      .filter(row => not accounted_for.has((retry, row)) and not is_ignored(failover.ignored, row))
+    extra_rows[retry] =
+      heeded_writes(failover, failover.later[retry], row => not accounted_for.has((retry, row)))
   }
 
   extra_rows
