@@ -3,7 +3,8 @@ import ./failover { Failover }
 import ./ignored_rows { is_ignored }
 import ./later_work { LaterWork, lists_last_writes, note_writes }
 import ./log { Entry, Position, Row }
-import ./retries { Match, find_retries_at_risk, is_match, lists_retries_at_risk, match_all }
+import ./retries { Match, is_match, match_all }
+import ./retries_at_risk { RetriesAtRisk, find_retries_at_risk, lists_retries_at_risk }
 import ./rules
 
 // Why a transaction can't be replayed, with the position of the other one that's involved.
@@ -32,7 +33,7 @@ type Review {
   failover: Failover,
   later: LaterWork,
   matches: List<Match>,
-  retries_at_risk: List<Map<Row, Size>>,
+  retries_at_risk: RetriesAtRisk,
   verdicts: List<Verdict> = [],
   last_writers: Map<Row, Size> = Map(),
 
@@ -46,10 +47,8 @@ type Review {
   claim @failover.choices.size == @failover.stranded.size
     and @matches.size == @failover.stranded.size
   claim every at, found in @matches { is_match(@failover, at, found) }
-  claim @retries_at_risk.size == @failover.stranded.size
-    or every choice in @failover.choices { choice is :undecided }
-  claim every at, index in @retries_at_risk {
-    lists_retries_at_risk(@failover, @matches, at, index)
+  claim every at, _ in @matches {
+    lists_retries_at_risk(@retries_at_risk, @failover, @matches, at)
   }
   claim every at, verdict in @verdicts { rules.all_hold(@failover, @verdicts[..at], verdict) }
   claim every row, source in @last_writers {
@@ -242,15 +241,7 @@ pub fn classify(failover: Failover) -> List<Verdict> {
 
   work = LaterWork(failover.later)
   matches = match_all(failover, work)
-
-  // Only a decision can put a retry at risk, so a first round doesn't pay for looking.
-  is_first_round = failover.choices.all(choice => choice is :undecided)
-  retries_at_risk = if is_first_round {
-    List<Map<Row, Size>>()
-  } else {
-    find_retries_at_risk(failover, matches)
-  }
-
+  retries_at_risk = find_retries_at_risk(failover, matches)
   var review = Review { failover, later: work, matches, retries_at_risk }
   while review.verdicts.size < failover.stranded.size { review.judge_next() }
   review.verdicts
