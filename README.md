@@ -1,14 +1,15 @@
 # Writes Lost in Failover
 
-Reads the transaction logs of an old database leader and its replacement, finds the last entry that
-they share, and writes a plan for reviewing each transaction that was left behind: it's *repeated*,
-*recoverable* or *conflicting*. Run it again with your decisions to carry the review on. It changes
-nothing on either server.
+When a standby database takes over in an emergency, the old leader's last transactions may never have
+reached it. They're *stranded*, and this command helps you to get them back. It reads both servers'
+transaction logs over HTTP, finds the last entry that they share, and writes a plan that says which
+stranded transactions can be replayed. It changes nothing on either server, so you do the replay.
 
 ## Running it
 
-`stet build` makes tmp/main. To try it on the logs of a small shop:
+These commands build the program, serve the logs of a small shop, and compare them:
 
+    stet build
     python3 demo/serve.py &
     sleep 1
     tmp/main --old http://127.0.0.1:8400/old --new http://127.0.0.1:8400/new
@@ -18,49 +19,44 @@ That prints the plan, and on standard error its summary:
 
     4 transactions stranded after position 2: 1 repeated, 1 recoverable, 2 conflicting.
 
+For your own servers, give the old leader's URL as `--old` and the new one's as `--new`. A real database
+needs an adapter that serves its log, as [described below](#what-the-servers-have-to-send).
+
 **Check which server is which.** Swapped `--old` and `--new` aren't noticed. The new leader's work is
 then listed as stranded, or if it has done none, the plan says that nothing is.
 
-`--out PATH` saves the plan instead, whole or not at all. `--page-size N` sets how many entries are
-asked for at a time (1000). If a server needs a bearer token, set `OLD_LEADER_TOKEN` or
-`NEW_LEADER_TOKEN`. A token is only sent over HTTPS, or to the loopback address.
+## Reading the plan
 
-A saved plan may be the last copy of the lost writes, once the old leader has rejoined as a standby. So
-if `--out` holds a plan that lists a transaction, by position and hash, which the new plan doesn't, the
-file is left as it was and the run exits 4. Choose another path. Verdicts, decisions and prefixes may
-change freely. A file that isn't a plan is replaced, and pipes and devices are just written. A shell's
-`> plan.json` has no such protection.
+Here is the shop's plan, with the hashes and some other fields left out:
 
-| Exit code | Meaning |
-|---|---|
-| 0 | The plan was written. |
-| 1 | The plan was written, but no shared entry was found, so nothing is classified. |
-| 2 | An option is wrong, one other than `--ignore` is given twice, or both URLs lead to the same server. |
-| 3 | A log can't be read, or doesn't fit together. |
-| 4 | The plan can't be written, or the file at `--out` can't be read or would lose a transaction. Codes 2, 3 and 5 come first. |
-| 5 | The decisions can't be read, or don't fit the logs. There's no plan, and an earlier one is kept. |
-| 141 | The plan was printed to a pipe that had closed. |
+    {
+      "new_leader": {"server": "db-2", "last_position_examined": 4},
+      "last_shared_entry": {"position": 2},
+      "stranded": [
+        {"position": 3, "verdict": "repeated", "request": "top-up-ann",
+         "retry": {"new_position": 4, "differing_rows": [], "depends_on_conflict": false}},
+        {"position": 4, "verdict": "recoverable", "request": "gift-ann",
+         "reads": ["accounts/ann"],
+         "writes": {"accounts/ann": {"credit": 130}, "gifts/1": {"credit": 20}}},
+        {"position": 5, "verdict": "conflicting", "request": "order-bob",
+         "conflicts": [{"cause": "written_since", "row": "stock/lamp", "new_position": 3}]},
+        {"position": 6, "verdict": "conflicting", "request": "wrap-bob",
+         "conflicts": [{"cause": "depends_on_conflict", "row": "orders/bob-1", "old_position": 5}]}
+      ]
+    }
 
-All the entries after the shared one are held in memory, and so are any heartbeats that lead up to
-it. With a million small ones after it on each server, a run took 5 seconds and 1.4 GB. A decision
-for each of them adds about a second and 150 MB. An earlier plan at `--out` is read whole, which at
-that size adds another second.
+The two logs agree up to position 2. After that, the old leader has four transactions of its own:
 
-## Ignoring rows that will be rebuilt
+- Position 3 is **repeated**. Ann sent her top-up again, and the new leader carried it out at its own
+  position 4. `differing_rows` is empty, so both wrote the same, and there's nothing to do.
+- Position 4 is **recoverable**. Nothing stands in the way of Ann's gift, so you can replay its `writes`
+  on the new leader. If several are recoverable, replay them in the plan's order.
+- Position 5 is **conflicting**. Bob's order used the count of lamps, which the new leader has since
+  written, at its position 3. A person has to decide what happens to the order.
+- Position 6 is conflicting too, because Bob's gift wrap read the order that position 5 wrote.
 
-Stock counts and sessions change all the time. If you'll rebuild them anyway, give `--ignore PREFIX`
-for each kind. A row is *ignored* if its name begins with one of the prefixes. Case matters, and there
-are no wildcards. `stock` also matches `stockists/1`, so you probably want `stock/`.
-
-With `--ignore stock/ --ignore sessions/`, the shop's conflicts go, since they came from a stock count:
-
-    4 transactions stranded after position 2: 1 repeated, 3 recoverable, 0 conflicting.
-
-**Rebuild the ignored rows after a replay.** A replay may find them changed, and may overwrite whatever
-the new leader wrote there, even by a retry. Here, it would put the count of lamps at 4, where the new
-leader has 3.
-
-A conflict or a drop still holds back what depends on it, even through an ignored row.
+The verdicts take in the new leader's work up to its position 4, and say nothing about what it does
+next. So run the command again just before you replay anything.
 
 ## A second round
 
@@ -91,6 +87,52 @@ Any of them may have a `note`.
 `seen_through` is usually the new leader's `last_position_examined` in the plan that you reviewed. It
 may be the shared entry, while a `new_position` has to come after that. Neither may be beyond the new
 leader's last position examined.
+
+## Ignoring rows that will be rebuilt
+
+Stock counts and sessions change all the time. If you'll rebuild them anyway, give `--ignore PREFIX`
+for each kind. A row is *ignored* if its name begins with one of the prefixes. Case matters, and there
+are no wildcards. `stock` also matches `stockists/1`, so you probably want `stock/`.
+
+With `--ignore stock/ --ignore sessions/`, the shop's conflicts go, since they came from a stock count:
+
+    4 transactions stranded after position 2: 1 repeated, 3 recoverable, 0 conflicting.
+
+**Rebuild the ignored rows after a replay.** A replay may find them changed, and may overwrite whatever
+the new leader wrote there, even by a retry. Here, it would put the count of lamps at 4, where the new
+leader has 3.
+
+A conflict or a drop still holds back what depends on it, even through an ignored row. So one conflict
+that wrote a busy row holds back all the later work on that row, until it's approved or redone.
+
+## Saving the plan, other options and exit codes
+
+`--out PATH` saves the plan to a file, whole or not at all. `--page-size N` sets how many entries are
+asked for at a time (1000). If a server needs a bearer token, set `OLD_LEADER_TOKEN` or
+`NEW_LEADER_TOKEN`. A token is only sent over HTTPS, or to the loopback address.
+
+A saved plan may be the last copy of the lost writes, once the old leader has rejoined as a standby. So
+if `--out` holds a plan that lists a transaction, by position and hash, which the new plan doesn't, the
+file is left as it was and the run exits 4. Choose another path. Verdicts, decisions and prefixes may
+change freely. A file that isn't a plan is replaced, and pipes and devices are just written. A shell's
+`> plan.json` has no such protection.
+
+| Exit code | Meaning |
+|---|---|
+| 0 | The plan was written. |
+| 1 | The plan was written, but no shared entry was found, so nothing is classified. |
+| 2 | An option is wrong, one other than `--ignore` is given twice, or both URLs lead to the same server. |
+| 3 | A log can't be read, or doesn't fit together. |
+| 4 | The plan can't be written, or the file at `--out` can't be read or would lose a transaction. Codes 2, 3 and 5 come first. |
+| 5 | The decisions can't be read, or don't fit the logs. There's no plan, and an earlier one is kept. |
+| 141 | The plan was printed to a pipe that had closed. |
+
+## Limits
+
+- **Memory depends on the entries.** All those after the shared one are held at once, and so are any
+  heartbeats that lead up to it. With a million on each server, one run took 5 seconds and 1.4 GB, and
+  other such logs took 1.9 GB. A decision for each adds about a second and 150 MB. An earlier plan at
+  `--out` is read whole, which at that size adds another second.
 
 ## What the servers have to send
 
@@ -147,10 +189,9 @@ writes and that isn't ignored, that's `written_since` even if an approval covers
 transaction shares it. There's one exception, for retries that came out of order: it doesn't count if
 the write that this transaction builds on was retried after it, and left the same contents.
 
-## The plan
+## The plan's fields
 
-- `old_leader` and `new_leader` give each server's name and `last_position_examined`. The verdicts
-  say nothing about work after that, so run the tool again just before you replay anything.
+- `old_leader` and `new_leader` give each server's name and `last_position_examined`.
 - `compared_back_to` is where the backward search stopped, and `last_shared_entry` is what it found.
   Older entries that were read only serve to check the hashes.
 - `ignored` lists the `--ignore` prefixes in byte order, each once. It's left out if there are none.
@@ -163,7 +204,10 @@ the write that this transaction builds on was retried after it, and left the sam
   transactions share a retry, one's `differing_rows` also leaves out a row that it didn't write and
   another of them did.
 
-## How it's checked
+## What's proved, and what's only tested
+
+`stet prove --thorough` checks the proofs, which cover every input. `stet test --thorough --scripts`
+runs the tests in src/, and the scripts in test/, which try the built program over real sockets.
 
 **Proved of the search** (src/fork.stet):
 - Both servers sent the shared entry alike, no later position is shared, and nothing that was read
@@ -224,29 +268,30 @@ the write that this transaction builds on was retried after it, and left the sam
 The proofs are about runs that finish. They don't rule out a crash, which leaves no new plan.
 
 **Only tested:**
-- Asking the right server for the right page over HTTP, the old leader first, and asking again after
-  a fault or a reply that's cut off.
-- Decoding the pages and the decisions, which spellings count as the same contents, and writing the
-  plan as JSON.
-- What the message says about a bad decision, and that the order of the list doesn't matter.
-- The summary, and which cause and transaction are named when several are true of one row.
-- The options, the tokens, the exit codes and saving the plan, also under simulated faults and with two
-  runs at once.
+- The right server is asked for the right page over HTTP, the old leader first. A page is asked for
+  again after a fault or a reply that's cut off.
+- The pages and the decisions are decoded correctly, different spellings of the same contents count as
+  the same, and the plan is written correctly as JSON.
+- The message about a bad decision says what's wrong, and the order of the decisions doesn't matter.
+- The summary is right, and so are the cause and transaction that are named when several are true of
+  one row.
+- The options, the tokens and the exit codes work as described. So does saving the plan, which is also
+  tested under simulated faults and with two runs at once.
 
 **Checked on every run:** each server's pages have no gap, and follow one chain of hashes. Where the two
 servers have the same hash, they have the same entry there, and at each earlier position that was read
 from both. Each server's pages have one name, which differs from the other's. It's proved that logs
 which fail these checks give no plan.
 
-**Trusted:**
-- The servers' hashes, which aren't computed again, for the history that wasn't read from both. If a
+**Taken on trust:**
+- The servers' hashes stand for the history that wasn't read from both, and aren't computed again. If a
   hash doesn't cover the entries before it, a difference there can still be missed.
-- That `reads` and `writes` are complete. A transaction that scanned a range has to name something
+- `reads` and `writes` are complete. A transaction that scanned a range has to name something
   that an insert there also writes.
-- That a customer's retry has its original's `request`, and that no other customer uses it. A retry
+- A customer's retry has its original's `request`, and no other customer uses it. A retry
   without it isn't recognized, so its original can be called recoverable.
-- That an empty page means that there's nothing older.
-- That the entry which a `redone` names really did that work. Only `differing_rows` shows if it didn't.
-- That the ignored rows will be rebuilt, and that a rebuild is enough. What a transaction worked out
+- An empty page means that there's nothing older.
+- The entry that a `redone` names really did that work. Only `differing_rows` shows if it didn't.
+- The ignored rows will be rebuilt, and a rebuild is enough. What a transaction worked out
   from an ignored row is replayed as it was. If each leader sold the last lamp, `--ignore stock/`
   makes the stranded sale recoverable.
