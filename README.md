@@ -129,6 +129,18 @@ change freely. A file that isn't a plan is replaced, and pipes and devices are j
 
 ## Limits
 
+- **`approve` and `redone` hold only for the new leader that they were decided against.** They name its
+  entries by position alone, so decide them again after another failover.
+- **Read each repeat's `differing_rows`.** Its retry may have done nothing. A request that the new leader
+  ran twice isn't pointed out either, unless its transaction is decided `redone`.
+- **A replay that stops halfway can turn the rest into conflicts,** since the next run counts what was
+  replayed as the new leader's work.
+- **A large retry that many transactions share can make a huge plan.** Each of them lists every row that
+  only the retry wrote. With 10,000 of each, the plan was 2.2 GB.
+- **A page over 1 GiB needs a smaller `--page-size`.** The run exits 3, and may only say that the
+  response was incomplete.
+- **Only some statuses are tried again,** for up to four calls in all. They are 408, 429, 500, 502, 503
+  and 504, and a 507 whose Retry-After asks for a wait. Any other error status ends the run at once.
 - **Memory depends on the entries.** All those after the shared one are held at once, and so are any
   heartbeats that lead up to it. With a million on each server, one run took 5 seconds and 1.4 GB, and
   other such logs took 1.9 GB. A decision for each adds about a second and 150 MB. An earlier plan at
