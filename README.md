@@ -71,7 +71,8 @@ the plan:
        "hash": "8054a81ef63a14071a4498bd24d2551326a3e4c4c9d599875003288648e1cb92"}
     ]
 
-Run the first command with `--decisions decisions.json`, and no conflict is left:
+Run the commands above again, with `--decisions decisions.json` added to the `tmp/main` line, and no
+conflict is left:
 
     4 transactions stranded after position 2: 1 repeated, 1 recoverable, 0 conflicting, 2 dropped.
 
